@@ -61,10 +61,12 @@ fn Stretch.overlaps(self, other: Stretch) -> Bool {
 // One person's mail is sent on from one door to another. Both of the days are included.
 pub data Order { person: Text, from: Door, to: Door, first_day: Date, last_day: Date }
 
+pub fn Order.is_for(self, person: Str) -> Bool { @person.lower_ascii() == person.lower_ascii() }
+
 pub fn Order.covers(self, day: Date) -> Bool { @first_day <= day <= @last_day }
 
 fn Order.clashes_with(self, other: Order) -> Bool {
-  @person == other.person and @first_day <= other.last_day and other.first_day <= @last_day
+  @is_for(other.person) and @first_day <= other.last_day and other.first_day <= @last_day
 }
 
 pub fn is_listed(stretches: [Stretch], door: Door) -> Bool {
@@ -129,15 +131,15 @@ pub fn Directory.order_for(self, door: Door, person: Str, day: Date) -> Order? {
   claim if result is some(order) {
     @orders.has(order)
       and order.from == door
-      and order.person == person
+      and order.is_for(person)
       and order.first_day <= day <= order.last_day
   }
 
   claim every order in @orders {
-    if order.from == door and order.person == person and order.first_day <= day <= order.last_day {
+    if order.from == door and order.is_for(person) and order.first_day <= day <= order.last_day {
       result == order
     }
   }
 
-  @orders.first_where(order => order.from == door and order.person == person and order.covers(day))
+  @orders.first_where(order => order.from == door and order.is_for(person) and order.covers(day))
 }

@@ -44,3 +44,8 @@ test "an order is for one person at one door, from its first day to its last" {
   expect town.directory.order_for(home, "Edith Marsh", midsummer) is none
   expect town.directory.order_for(town.door(28, "Mill Lane"), "Hugh Marsh", midsummer) is none
 }
+
+test "capitals make no difference to a name" {
+  order = town.directory.order_for(town.door(7, "Pear Row"), "IDA PELL", town.date(6, 1))
+  expect order?.person == "Ida Pell"
+}

@@ -1,0 +1,78 @@
+// What the sorting machine made of an envelope, and which doors and days agree with that.
+import time { Date, YearMonth }
+import ./addresses { Door }
+import ./readings { fits, is_smudged, resembles }
+
+// If two fields would make equally good questions, the earlier one is asked for.
+pub type Field = street | number | zone | name | day
+
+// Each text is a reading, which may have gaps. The postmark's month is always legible.
+pub data Scan { name: Text, number: Text, street: Text, zone: Text, day: Text, month: YearMonth }
+
+pub fn Scan.reading(self, field: Field) -> Str {
+  match field {
+    :street => @street
+    :number => @number
+    :zone => @zone
+    :name => @name
+    :day => @day
+  }
+}
+
+// How a door agrees with a scan: exactly, or but for one mistake. The likelier ones come first.
+pub type Fit = exact | wrong_zone | wrong_street | swapped_digits | one_off
+
+pub fn Scan.fits_exactly(self, door: Door) -> Bool {
+  fits(@number, "{door.number}") and fits(@street, door.street) and fits(@zone, "{door.zone}")
+}
+
+// This is none if it would take more than one mistake to explain the door.
+pub fn Scan.fit(self, door: Door) -> Fit? {
+  match (fits(@number, "{door.number}"), fits(@street, door.street), fits(@zone, "{door.zone}")) {
+    (true, true, true) => :exact
+    (true, true, false) => :wrong_zone
+    (true, false, true) if resembles(@street, door.street) => :wrong_street
+    (false, true, true) => number_slip(@number, door)
+    else => none
+  }
+}
+
+fn number_slip(reading: Str, door: Door) -> Fit? {
+  if 10 <= door.number <= 99 and fits(reading, "{door.number % 10}{door.number / 10}") {
+    return :swapped_digits
+  }
+
+  written = try reading.to_int()
+  if written == door.number - 1 or written == door.number + 1 { :one_off } else { none }
+}
+
+// A day may be stamped as 05 or as 5.
+pub fn Scan.fits_day(self, day: Date) -> Bool {
+  fits(@day, "{day.day}") or fits(@day, Int(day.day).zero_pad(2))
+}
+
+// The days on which the letter may have been posted. A postmark that fits no day of its month says
+// nothing, so then it may be any of them.
+pub fn Scan.days(self) -> List<Date> {
+  month = @days_of_month()
+  fitting = month.filter(day => @fits_day(day))
+  if fitting.is_empty() { month } else { fitting }
+}
+
+pub fn Scan.days_of_month(self) -> List<Date> {
+  claim not result.is_empty()
+  claim every day: Date {
+    result.has(day) == (day.year == @month.year and day.month == @month.month)
+  }
+
+  var days = List<Date>()
+  for number in 1..=31 {
+    invariant every day: Date {
+      days.has(day) == (day.year == @month.year and day.month == @month.month and day.day < number)
+    }
+
+    if Date.of(@month.year, @month.month, number) is some(day) { days.push(day) }
+  }
+
+  days
+}

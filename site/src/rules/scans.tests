@@ -1,0 +1,33 @@
+import ./examples { scan }
+import ../town/town
+
+test "one mistake is forgiven, and named" {
+  door = town.door(14, "Mill Lane")
+  expect scan("1?", "?ill Lane", "").fit(door) == Fit.exact
+  expect scan("14", "Mill Lane", "3").fit(door) == Fit.wrong_zone
+  expect scan("14", "Mill Street", "1").fit(door) == Fit.wrong_street
+  expect scan("41", "Mill Lane", "1").fit(door) == Fit.swapped_digits
+  expect scan("13", "Mill Lane", "1").fit(door) == Fit.one_off
+  expect scan("15", "Mill Lane", "1").fit(door) == Fit.one_off
+}
+
+test "two mistakes, or a wild one, rule a door out" {
+  door = town.door(14, "Mill Lane")
+  expect scan("41", "Mill Lane", "3").fit(door) is none
+  expect scan("14", "Mill Street", "3").fit(door) is none
+  expect scan("16", "Mill Lane", "1").fit(door) is none
+  expect scan("14", "Pear Row", "1").fit(door) is none
+}
+
+fn days_for(reading: Str) -> List<Int> {
+  scan("", "", "", day: reading).days().map(date => Int(date.day))
+}
+
+test "a smudged postmark leaves the days that fit it" {
+  expect days_for("?4") == [4, 14, 24]
+  expect days_for("3?") == [30]
+  expect days_for("5") == [5] and days_for("05") == [5]
+  expect days_for("").size == 30 and days_for("??").size == 30
+}
+
+test "an impossible postmark could be any day of its month" { expect days_for("31").size == 30 }
