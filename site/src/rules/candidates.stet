@@ -1,0 +1,144 @@
+// The places where a letter might belong, given all that's still possible about it.
+import time { Date }
+import ./addresses { Directory, Door, Order, Route }
+import ./readings { fits, is_smudged }
+import ./scans { Scan }
+
+// Names matter only for forwarding, so everyone who has no order counts as one.
+pub type Addressee = named(Text) | someone_else
+
+// The letter is for one of these names, at one of these doors, and was posted on one of these days.
+pub data Possible { doors: List<Door>, names: List<Addressee>, days: List<Date> }
+
+// `door` is the address that the sender meant, and `order` sends the letter on from there.
+pub data Candidate { door: Door, order: Order? = none }
+
+pub fn Candidate.destination(self) -> Door {
+  if @order is some(order) { order.to } else { @door }
+}
+
+pub fn Candidate.route(self) -> Route { @destination().route }
+
+pub fn possible_for(directory: Directory, scan: Scan) -> Possible {
+  Possible {
+    doors: doors_for(directory, scan),
+    names: names_for(directory, scan),
+    days: scan.days(),
+  }
+}
+
+// The sender is only suspected of a mistake if no door agrees with all that they wrote.
+fn doors_for(directory: Directory, scan: Scan) -> List<Door> {
+  claim every door in result { directory.has(door) }
+  claim every door: Door {
+    if directory.has(door) and scan.fits_exactly(door) { result.has(door) }
+  }
+
+  doors = directory.doors()
+  exact = doors.filter(door => scan.fits_exactly(door))
+  if exact.is_empty() { doors.filter(door => scan.fit(door) is not none) } else { exact }
+}
+
+fn names_for(directory: Directory, scan: Scan) -> List<Addressee> {
+  if not is_smudged(scan.name) { return [:named(scan.name)] }
+  movers = directory.orders.filter(order => fits(scan.name, order.person))
+  movers.map(order => Addressee.named(order.person)) + [:someone_else]
+}
+
+fn Addressee.has_order(self, order: Order) -> Bool {
+  self is :named(person) and order.is_for(person)
+}
+
+fn applies(order: Order, door: Door, name: Addressee, day: Date) -> Bool {
+  order.from == door and name.has_order(order) and order.covers(day)
+}
+
+// Whether some name and day that are still possible would leave the letter at this door.
+fn Possible.may_stay_at(self, directory: Directory, door: Door) -> Bool {
+  @names.any(
+    name => @days.any(day => not directory.orders.any(order => applies(order, door, name, day)))
+  )
+}
+
+fn Possible.may_follow(self, order: Order) -> Bool {
+  @doors.has(order.from)
+    and @names.any(name => name.has_order(order))
+    and @days.any(day => order.covers(day))
+}
+
+// Whether the order is for every name and day that's still possible.
+pub fn Possible.is_sure_of(self, order: Order) -> Bool {
+  claim result
+    == (every name in @names { name is :named(person) and order.is_for(person) }
+      and every day in @days { order.first_day <= day <= order.last_day })
+
+  @names.all(name => name.has_order(order)) and @days.all(day => order.covers(day))
+}
+
+pub fn Possible.candidates(self, directory: Directory) -> List<Candidate> {
+  claim every candidate in result { @doors.has(candidate.door) }
+
+  // A candidate is forwarded only by an order from its door, for a name and a day that are
+  // possible.
+  claim every candidate in result {
+    if candidate.order is some(order) {
+      directory.orders.has(order)
+        and order.from == candidate.door
+        and any name in @names { name is :named(person) and order.is_for(person) }
+        and any day in @days { order.first_day <= day <= order.last_day }
+    }
+  }
+
+  claim every door in @doors {
+    if @may_stay_at(directory, door) { result.has(Candidate { door }) }
+  }
+
+  claim every order in directory.orders {
+    if @may_follow(order) { result.has(Candidate { door: order.from, order }) }
+  }
+
+  staying = @doors.filter(door => @may_stay_at(directory, door))
+  moving = directory.orders.filter(order => @may_follow(order))
+  staying.map(door => Candidate { door })
+    + moving.map(order => Candidate { door: order.from, order })
+}
+
+// The routes that these candidates are on, in the order of the trays.
+pub fn routes_of(candidates: [Candidate]) -> List<Route> {
+  claim every route: Route {
+    result.has(route) == any candidate in candidates { candidate.route() == route }
+  }
+
+  Route.all.filter(route => candidates.any(candidate => candidate.route() == route))
+}
+
+// No letter that agrees with the scan is overlooked. Whoever it's really for, at whichever door and
+// on whichever day, the place where it belongs is among the candidates.
+pub proof fn overlooks_nothing(
+  directory: Directory,
+  scan: Scan,
+  door: Door,
+  person: Str,
+  day: Date,
+) {
+  require directory.has(door) and scan.fits_exactly(door) and fits(scan.name, person)
+  require day.year == scan.month.year and day.month == scan.month.month and scan.fits_day(day)
+  claim possible_for(directory, scan)
+    .candidates(directory)
+    .has(Candidate { door, order: directory.order_for(door, person, day) })
+
+  possible = possible_for(directory, scan)
+  prove possible.doors.has(door) and possible.days.has(day)
+  if directory.order_for(door, person, day) is some(order) {
+    prove fits(scan.name, order.person)
+    name = Addressee.named(if is_smudged(scan.name) { order.person } else { scan.name })
+    prove possible.names.has(name) and name.has_order(order)
+    prove order.covers(day)
+    prove possible.may_follow(order)
+  } else {
+    name: Addressee = if is_smudged(scan.name) { :someone_else } else { :named(scan.name) }
+    prove possible.names.has(name)
+    prove every order in directory.orders { not applies(order, door, name, day) }
+    prove possible.may_stay_at(directory, door)
+  }
+}
