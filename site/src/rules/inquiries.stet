@@ -1,0 +1,203 @@
+// One letter's way from the machine's scan to a tray. The claims on Inquiry hold for every letter
+// on the page, whatever the clerk presses.
+import time { Date }
+import ./addresses { Directory, Door, Route, side_of }
+import ./candidates { Candidate, Possible, overlooks_nothing, possible_for, routes_of }
+import ./questions { Question, best_question }
+import ./readings { fits, is_smudged }
+import ./scans { Field, Scan }
+
+pub const max_offers = 6
+
+pub type Tray = route(Route) | returns
+
+// `choose` has the position of an answer, or of a candidate that's on offer.
+pub type Reply = choose(Size) | cannot_read | send_back
+
+pub type Stage =
+  | asking(Question)
+  // No question would help. With no offers, the letter can only go back.
+  | offering(List<Candidate>)
+  | routed(Route)
+  | picked(Candidate)
+  | returned
+
+pub type Inquiry {
+  pub readonly directory: Frozen<Directory>,
+  pub readonly scan: Scan,
+  pub readonly possible: Possible,
+  pub readonly stage: Stage,
+  pub readonly replies: List<Reply> = [],
+  pub readonly answered: List<Field> = [],
+  pub readonly unreadable: List<Field> = [],
+}
+  claim every door in @possible.doors { @directory.has(door) }
+  claim is_justified(@stage, @directory, @possible)
+  // Until the clerk replies, no candidate is dropped, and nothing is picked or returned.
+  claim if @replies.is_empty() {
+    @possible == possible_for(@directory, @scan)
+      and @stage is :asking(_) | :offering(_) | :routed(_)
+  }
+
+spec fn is_justified(stage: Stage, directory: Directory, possible: Possible) -> Bool {
+  found = possible.candidates(directory)
+  match stage {
+    :asking(question) => question.divides(possible)
+    :offering(offers) => every offer in offers {
+      found.has(offer) and is_deliverable(possible, offer)
+    }
+    :routed(route) => not found.is_empty()
+      and every candidate in found { candidate.route() == route }
+    :picked(candidate) => found.has(candidate) and is_deliverable(possible, candidate)
+    :returned => true
+  }
+}
+
+// A letter isn't forwarded on a guess, not even the clerk's.
+fn is_deliverable(possible: Possible, candidate: Candidate) -> Bool {
+  if candidate.order is some(order) { possible.is_sure_of(order) } else { true }
+}
+
+pub fn Inquiry.new(take directory: Frozen<Directory>, take scan: Scan) -> Inquiry {
+  claim result.replies.is_empty() and result.scan == scan and result.directory == directory
+
+  // The clerk is troubled only when the route really is in doubt.
+  claim (result.stage is :routed(_))
+    == (routes_of(possible_for(directory, scan).candidates(directory)).size == 1)
+
+  possible = possible_for(directory, scan)
+  stage = next_stage(directory, scan, possible, [])
+  Inquiry { directory, scan, possible, stage }
+}
+
+// A reply that doesn't suit the stage changes nothing.
+pub fn Inquiry.reply(edit self, reply: Reply) {
+  claim @scan == old @scan and @directory == old @directory
+  claim @possible.is_within(old @possible)
+  claim if old @tray() is not none { identical(self, old self) }
+
+  match (copy @stage, reply) {
+    (:asking(question), :choose(position)) if position < question.answers.size => {
+      @answered.push(question.field)
+      @possible = question.answers[position]
+      @stage = next_stage(@directory, @scan, @possible, @unreadable)
+    }
+    (:asking(question), :cannot_read) => {
+      @unreadable.push(question.field)
+      @stage = next_stage(@directory, @scan, @possible, @unreadable)
+    }
+    (:offering(offers), :choose(position)) if position < offers.size =>
+      @stage = :picked(offers[position])
+    (:asking(_) | :offering(_), :send_back) => @stage = :returned
+    else => return
+  }
+
+  @replies.push(reply)
+}
+
+fn next_stage(directory: Directory, scan: Scan, possible: Possible, unreadable: [Field]) -> Stage {
+  claim is_justified(result, directory, possible)
+  claim result is :asking(_) | :offering(_) | :routed(_)
+  claim (result is :routed(_)) == (routes_of(possible.candidates(directory)).size == 1)
+
+  found = possible.candidates(directory)
+  if routes_of(found) is [route] { return :routed(route) }
+
+  // There's no use in asking for a field that the machine has already read in full.
+  fields = Field.all.filter(field => is_smudged(scan.reading(field)) and not unreadable.has(field))
+  if best_question(directory, possible, fields) is some(question) { return :asking(question) }
+  :offering(best_offers(scan, found.filter(candidate => is_deliverable(possible, candidate))))
+}
+
+// The likeliest candidates, except that every route keeps a place, so that none is out of reach.
+fn best_offers(scan: Scan, found: [Candidate]) -> List<Candidate> {
+  claim every offer in result { found.has(offer) }
+  claim every candidate in found {
+    any offer in result { offer.route() == candidate.route() }
+  }
+
+  ranked = found.sorted_by(candidate => scan.fit(candidate.door).map(fit => Int(fit)) else 0)
+  leaders = Route.all.filter_map(route => ranked.first_where(it => it.route() == route))
+  prove every candidate in found { ranked.has(candidate) }
+  prove every candidate in ranked {
+    any leader in leaders { ranked.has(leader) and leader.route() == candidate.route() }
+  } by {
+    prove Route.all.has(candidate.route())
+    prove ranked.first_where(it => it.route() == candidate.route()) is some(first)
+      and leaders.has(first)
+  }
+
+  var others = ranked.filter(candidate => not leaders.has(candidate))
+  others.truncate(max_offers - leaders.size)
+  ranked.filter(candidate => leaders.has(candidate) or others.has(candidate))
+}
+
+// This is none while the letter is waiting for the clerk.
+pub fn Inquiry.tray(self) -> Tray? {
+  match @stage {
+    :asking(_) | :offering(_) => none
+    :routed(route) => :route(route)
+    :picked(candidate) => :route(candidate.route())
+    :returned => :returns
+  }
+}
+
+// The addresses that the page suggests. It shows no others for this letter.
+pub fn Inquiry.suggestions(self) -> List<Candidate> {
+  claim every it in result {
+    is_real(@directory, it.door) and is_real(@directory, it.destination())
+  }
+
+  match @stage {
+    :asking(_) | :routed(_) => @possible.candidates(@directory)
+    :offering(offers) => offers
+    :picked(candidate) => [candidate]
+    :returned => []
+  }
+}
+
+// This says again, in the brief's words, what it is for an address to be in the directory.
+spec fn is_real(directory: Directory, door: Door) -> Bool {
+  any stretch in directory.stretches {
+    stretch.street == door.street
+      and stretch.first <= door.number <= stretch.last
+      and (stretch.side == :odd) == (door.number % 2 == 1)
+      and stretch.route == door.route
+  }
+}
+
+// The one candidate that a sorted letter is left with, if it's down to one. A letter gets a
+// forwarding label only from this.
+pub fn Inquiry.delivery(self) -> Candidate? {
+  claim if result is some(candidate) {
+    @tray() == Tray.route(candidate.route()) and @suggestions() == [candidate]
+  }
+
+  claim if result is some(candidate) and candidate.order is some(order) {
+    @directory.orders.has(order)
+      and order.from == candidate.door
+      and every name in @possible.names { name is :named(person) and order.is_for(person) }
+      and every day in @possible.days { order.first_day <= day <= order.last_day }
+  }
+
+  [only] = @suggestions() else return none
+  if @tray() is not none and is_deliverable(@possible, only) { only } else { none }
+}
+
+// A letter that's routed without asking is never in the wrong tray, whatever is under its smudges.
+pub proof fn never_misroutes(inquiry: Inquiry, door: Door, person: Str, day: Date) {
+  require inquiry.directory.has(door) and inquiry.scan.fits_exactly(door)
+  require fits(inquiry.scan.name, person) and inquiry.scan.fits_day(day)
+  require day.year == inquiry.scan.month.year and day.month == inquiry.scan.month.month
+
+  // Every Inquiry began with this call, so it does return.
+  spec was_opened = possible_for(inquiry.directory, inquiry.scan) returns _
+  claim if was_opened and inquiry.replies.is_empty() and inquiry.tray() is some(tray) {
+    match inquiry.directory.order_for(door, person, day) {
+      some(order) => tray == :route(order.to.route)
+      none => tray == :route(door.route)
+    }
+  }
+
+  overlooks_nothing(inquiry.directory, inquiry.scan, door, person, day)
+}

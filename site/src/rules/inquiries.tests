@@ -1,0 +1,112 @@
+import ./candidates { Addressee }
+import ./examples { scan }
+import ../town/town
+
+fn after(reading: Scan, replies: [Reply]) -> Inquiry {
+  var inquiry = Inquiry(town.directory, reading)
+  for reply in replies { inquiry.reply(reply) }
+  inquiry
+}
+
+fn suggested(inquiry: Inquiry) -> List<Text> {
+  inquiry.suggestions().map(it => it.destination().address())
+}
+
+test "candidates that share a route need no question" {
+  inquiry = after(scan("?4", "Mill Lane", "1"), [])
+  expect inquiry.tray() == Tray.route(:wren) and inquiry.delivery() is none
+}
+
+test "one answer settles a letter that could be on two routes" {
+  reading = scan("14", "?ill Lane", "")
+  expect after(reading, []).tray() is none
+  expect after(reading, [:choose(0)]).tray() == Tray.route(:lark)
+  expect after(reading, [:choose(1)]).tray() == Tray.route(:wren)
+}
+
+test "if the clerk can't read a field, the next best is asked for, and then candidates are offered" {
+  reading = scan("14", "?ill Lane", "?")
+  expect after(reading, []).stage is :asking(first) and first.field == :street
+  expect after(reading, [:cannot_read]).stage is :asking(second) and second.field == :zone
+  expect after(reading, [:cannot_read, :cannot_read]).stage is :offering([_, _])
+}
+
+test "the likeliest explanation of a contradiction is offered first" {
+  inquiry = after(scan("12", "Church Street", "3"), [])
+  expect suggested(inquiry) == ["12 Church Street", "21 Church Street", "13 Church Street"]
+}
+
+test "a long list of offers is cut short, but keeps every route" {
+  offers = after(scan("", "", ""), [:cannot_read, :cannot_read, :cannot_read]).suggestions()
+  expect offers.size == max_offers and routes_of(offers).size == 5
+}
+
+test "forwarding isn't on offer when nobody can read the name" {
+  inquiry = after(scan("7", "Pear Row", "1", name: "I?? Pell"), [:cannot_read])
+  expect inquiry.tray() is none and suggested(inquiry) == ["7 Pear Row"]
+}
+
+test "a letter with no candidates waits for the clerk to return it" {
+  reading = scan("88", "Mill Lane", "1")
+  expect after(reading, [:choose(0), :cannot_read]).replies.is_empty()
+  expect after(reading, []).tray() is none and after(reading, [:send_back]).tray() == Tray.returns
+}
+
+type Hidden { number: u8, street: u16, zone: Bool, name: u8, day: u8 }
+
+// Each bit of `mask` blots out one character.
+fn blotted(text: Str, mask: Int) -> Text {
+  var reading = ""
+  for i, char in text.chars.list() {
+    reading.push_char(if (mask >> i) % 2 == 1 { '?' } else { char })
+  }
+
+  reading
+}
+
+// This works out the right tray from the letter as it was written, with none of the code above.
+fn true_route(door: Door, person: Str, day: Date) -> Route {
+  for order in town.directory.orders {
+    is_in_force = order.first_day.day_number() <= day.day_number() <= order.last_day.day_number()
+    if order.from == door and order.person == person and is_in_force { return order.to.route }
+  }
+
+  door.route
+}
+
+test "a clerk who answers truly always reaches the right tray" (
+  pick: u16,
+  is_old_address: Bool,
+  is_mover: Bool,
+  day_pick: u8,
+  hidden: Hidden,
+) {
+  (doors, orders) = (town.directory.doors(), town.directory.orders)
+  order = orders[pick % orders.size]
+  door = if is_old_address { order.from } else { doors[pick % doors.size] }
+  person: Text = if is_mover { order.person } else { "Pat Doe" }
+  day = town.date(6, 1 + day_pick % 30)
+  reading = scan(
+    blotted("{door.number}", hidden.number),
+    blotted(door.street, hidden.street),
+    if hidden.zone { "?" } else { "{door.zone}" },
+    name: blotted(person, hidden.name),
+    day: blotted(Int(day.day).zero_pad(2), hidden.day),
+  )
+
+  var inquiry = Inquiry(town.directory, reading)
+  while inquiry.stage is :asking(question) {
+    name = if inquiry.possible.names.has(:named(person)) {
+      Addressee.named(person)
+    } else {
+      :someone_else
+    }
+
+    position = question.answers.find_where(
+      it => it.doors.has(door) and it.names.has(name) and it.days.has(day)
+    )
+    inquiry.reply(:choose(position else panic("no answer is true")))
+  }
+
+  expect inquiry.tray() == Tray.route(true_route(door, person, day))
+}
