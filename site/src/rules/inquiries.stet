@@ -4,7 +4,7 @@ import time { Date }
 import ./addresses { Directory, Door, Route, side_of }
 import ./candidates { Candidate, Possible, overlooks_nothing, possible_for, routes_of }
 import ./questions { Question, best_question }
-import ./readings { fits, is_smudged }
+import ./readings { fits, gap }
 import ./scans { Field, Scan }
 
 pub const max_offers = 6
@@ -103,9 +103,17 @@ fn next_stage(directory: Directory, scan: Scan, possible: Possible, unreadable: 
   found = possible.candidates(directory)
   if routes_of(found) is [route] { return :routed(route) }
 
-  // There's no use in asking for a field that the machine has already read in full.
-  fields = Field.all.filter(field => is_smudged(scan.reading(field)) and not unreadable.has(field))
-  if best_question(directory, possible, fields) is some(question) { return :asking(question) }
+  // The clerk can look harder at a smudge, but can only guess at a field that was left out. So
+  // that's asked for last, and only if there are too many candidates to offer.
+  untried = Field.all.filter(field => not unreadable.has(field))
+  smudged = untried.filter(field => scan.reading(field).has(gap))
+  if best_question(directory, possible, smudged) is some(question) { return :asking(question) }
+
+  missing = untried.filter(field => scan.reading(field).is_empty())
+  if found.size > max_offers and best_question(directory, possible, missing) is some(question) {
+    return :asking(question)
+  }
+
   :offering(best_offers(scan, found.filter(candidate => is_deliverable(possible, candidate))))
 }
 

@@ -31,6 +31,12 @@ test "if the clerk can't read a field, the next best is asked for, and then cand
   expect after(reading, [:cannot_read, :cannot_read]).stage is :offering([_, _])
 }
 
+test "a field that was left out is asked for only when there are too many candidates to offer" {
+  expect after(scan("16", "Quay Side", ""), []).stage is :offering([_, _])
+  expect after(scan("", "Quay Side", ""), []).stage is :asking(question)
+    and question.field == :number
+}
+
 test "the likeliest explanation of a contradiction is offered first" {
   inquiry = after(scan("12", "Church Street", "3"), [])
   expect suggested(inquiry) == ["12 Church Street", "21 Church Street", "13 Church Street"]
