@@ -2,7 +2,9 @@
 import ./letters { Home, Letter }
 import ../town/town
 
-pub const contents: List<Letter> = [
+pub const contents = List.filled_by(troubles.size, i => Letter { ..troubles[i], style: u16(i) })
+
+const troubles: List<Letter> = [
   // Two streets fit, and the number makes no difference.
   letter("Edith Crane", "1[4]", "[Mi]ll Lane", "?", day: "04", home: at(14, "Mill Lane")),
   // Three doors fit, and one carrier goes to them all.

@@ -20,6 +20,7 @@ pub data Letter {
   month: Month = 6,
   note: Text = "",
   home: Home = :unknown,
+  style: u16 = 0,  // This chooses the paper, the ink and the handwriting.
 }
 
 pub type Wear = clear | smeared | blotted
