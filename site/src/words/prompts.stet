@@ -1,0 +1,170 @@
+// What the page says to the clerk at each stage of a letter.
+import ./phrases { either, month_name, number_list, period }
+import ../rules/addresses { Door }
+import ../rules/candidates { Candidate, Possible, routes_of }
+import ../rules/inquiries { Inquiry }
+import ../rules/questions { Question }
+import ../rules/readings { fits, is_smudged }
+import ../rules/scans { Field, Fit }
+
+// One of the things that the clerk can press a key for, and the candidates that it would leave.
+pub data Choice { label: Text, detail: Text = "", candidates: List<Candidate> }
+
+pub data Prompt { title: Text, lines: List<Text>, choices: List<Choice> = [] }
+
+pub fn prompt_for(inquiry: Inquiry) -> Prompt {
+  match inquiry.stage {
+    :asking(question) => ask(inquiry, question)
+    :offering([]) => Prompt {
+      title: "There's nowhere to deliver this",
+      lines: [why_nowhere(inquiry)],
+    }
+    :offering(offers) => offer(inquiry, offers)
+    :routed(route) => Prompt {
+      title: if inquiry.replies.is_empty() {
+        "Routed without asking: {route.title}"
+      } else {
+        "That settles it: {route.title}"
+      },
+      lines: explain_route(inquiry),
+    }
+    :picked(candidate) => Prompt {
+      title: "Your choice: {candidate.route().title}",
+      lines: explain_route(inquiry),
+    }
+    :returned => Prompt { title: "Returned to sender", lines: ["It goes on the return pile."] }
+  }
+}
+
+table question_title(field: Field) -> Str {
+  :street => "Which street is it?"
+  :number => "Which house number is it?"
+  :zone   => "Which zone is it?"
+  :name   => "Who is it for?"
+  :day    => "Which day is on the postmark?"
+}
+
+fn ask(inquiry: Inquiry, question: Question) -> Prompt {
+  found = inquiry.suggestions()
+  effect = if question.worst_case(inquiry.directory) == 1 {
+    "This one answer settles it."
+  } else {
+    "This narrows it down the most."
+  }
+
+  Prompt {
+    title: question_title(question.field),
+    lines: [
+      "{count_addresses(found)} addresses are possible, on {routes_of(found).size} routes. {effect}",
+    ],
+    choices: question.answers.map(answer => {
+      Choice {
+        label: answer_label(question.field, answer),
+        candidates: answer.candidates(inquiry.directory),
+      }
+    }),
+  }
+}
+
+fn count_addresses(found: [Candidate]) -> Int {
+  Set.of(found.map(it => it.destination().address())).size
+}
+
+fn answer_label(field: Field, answer: Possible) -> Text {
+  match field {
+    :street => answer.doors[0].street
+    :number => number_list(answer.doors.map(door => Int(door.number)))
+    :zone => "Zone {answer.doors[0].zone}"
+    :day => "{number_list(answer.days.map(date => Int(date.day)))} {month_name(answer.days[0])}"
+    :name => match answer.names.last() {
+      some(:named(person)) => person
+      else => "Someone else"
+    }
+  }
+}
+
+fn offer(inquiry: Inquiry, offers: [Candidate]) -> Prompt {
+  is_contradiction = not inquiry.possible.doors.any(door => inquiry.scan.fits_exactly(door))
+  var lines: List<Text> = [
+    if is_contradiction {
+      "No door fits the address as it's written. Each of these is one mistake away."
+    } else {
+      "There's nothing left to ask."
+    },
+  ]
+
+  found = inquiry.possible.candidates(inquiry.directory)
+  if found.any(it => it.order is some(order) and not inquiry.possible.is_sure_of(order)) {
+    lines.push("It can't be forwarded unless the name and the date are certain.")
+  }
+
+  Prompt {
+    title: if offers.size == 1 {
+      "Deliver it here, or send it back?"
+    } else {
+      "Which did the sender mean?"
+    },
+    lines,
+    choices: offers.map(it => Choice {
+      label: it.door.address(),
+      detail: offer_detail(inquiry, it),
+      candidates: [it],
+    }),
+  }
+}
+
+fn offer_detail(inquiry: Inquiry, candidate: Candidate) -> Text {
+  zone = "Zone {candidate.door.zone}"
+  slip = if mistake(inquiry.scan.fit(candidate.door)) is some(what) { ", if {what}" } else { "" }
+  onward = if candidate.order is some(order) { ". Forwarded to {order.to.address()}" } else { "" }
+  "{zone}{slip}{onward}"
+}
+
+table mistake(fit: Fit?) -> Str? {
+  some(:wrong_zone)     => "the zone is wrong"
+  some(:wrong_street)   => "the street is miswritten"
+  some(:swapped_digits) => "the digits are swapped"
+  some(:one_off)        => "the number is one out"
+  else                  => none
+}
+
+fn why_nowhere(inquiry: Inquiry) -> Text {
+  if not inquiry.possible.doors.is_empty() {
+    return "The addressee has moved, but it isn't certain which order applies."
+  }
+
+  scan = inquiry.scan
+  doors = inquiry.directory.doors().filter(door => fits(scan.street, door.street))
+  first = doors.first() else return "The directory has no street that fits this address."
+  if is_smudged(scan.street) or doors.any(door => fits(scan.number, "{door.number}")) {
+    return "No door in the directory is within one mistake of this address."
+  }
+
+  "{first.street} has only the numbers {number_list(doors.map(door => Int(door.number)))}."
+}
+
+fn explain_route(inquiry: Inquiry) -> List<Text> {
+  candidate = inquiry.delivery() else {
+    count = count_addresses(inquiry.suggestions())
+    all: Text = if count == 2 { "Both" } else { "All {count}" }
+    return ["{all} possible addresses are on this route, so its carrier can find the door."]
+  }
+
+  door = candidate.door
+  slip = if mistake(inquiry.scan.fit(door)) is some(what) { ", assuming that {what}" } else { "" }
+  if candidate.order is some(order) {
+    return [
+      "It's forwarded from {door.address()} to {order.to.address()}{slip}.",
+      "{order.person} has an order from {period(order)}.",
+    ]
+  }
+
+  ["It goes to {door.address()}{slip}."] + orders_passed_over(inquiry, door)
+}
+
+fn orders_passed_over(inquiry: Inquiry, door: Door) -> List<Text> {
+  orders = inquiry.directory.orders.filter(order => order.from == door)
+  if orders.is_empty() { return [] }
+  whom = either(orders.map(order => "{order.person} ({period(order)})"))
+  ["Mail for this door is forwarded only for {whom}."]
+}

@@ -1,0 +1,50 @@
+import ../rules/examples { scan }
+import ../rules/inquiries { Reply }
+import ../rules/scans { Scan }
+import ../town/town
+
+fn prompt_after(reading: Scan, replies: [Reply]) -> Prompt {
+  var inquiry = Inquiry(town.directory, reading)
+  for reply in replies { inquiry.reply(reply) }
+  prompt_for(inquiry)
+}
+
+test "a question that may not be the last doesn't promise to be" {
+  prompt = prompt_after(scan("26", "?ill Lane", "", name: "Hugh M???h"), [])
+  expect prompt.lines == ["3 addresses are possible, on 3 routes. This narrows it down the most."]
+}
+
+test "the numbers of a whole street are given as runs" {
+  labels = prompt_after(scan("", "High Street", ""), []).choices.map(choice => choice.label)
+  expect labels == ["1–17 or 19–31 odd", "18–48 even", "33–63 odd or 50–64 even"]
+}
+
+test "each offer says which mistake it assumes" {
+  details = prompt_after(scan("12", "Church Street", "3"), []).choices.map(choice => choice.detail)
+  expect details == [
+    "Zone 1, if the zone is wrong",
+    "Zone 3, if the digits are swapped",
+    "Zone 3, if the number is one out",
+  ]
+}
+
+test "an offer says where it would be forwarded" {
+  prompt = prompt_after(scan("7", "Pear Row", "3", name: "Ida Pell"), [])
+  expect prompt.choices.map(choice => choice.detail) == [
+    "Zone 1, if the zone is wrong. Forwarded to 9 Rope Walk",
+    "Zone 3, if the street is miswritten",
+  ]
+}
+
+test "the clerk is told why forwarding isn't on offer" {
+  prompt = prompt_after(scan("7", "Pear Row", "1", name: "I?? Pell"), [:cannot_read])
+  expect prompt.title == "Deliver it here, or send it back?"
+  expect prompt.lines[1] == "It can't be forwarded unless the name and the date are certain."
+}
+
+test "a letter with nowhere to go says why" {
+  expect prompt_after(scan("88", "Mill Lane", ""), []).lines
+    == ["Mill Lane has only the numbers 1–32."]
+  expect prompt_after(scan("1", "Abbey Road", ""), []).lines
+    == ["The directory has no street that fits this address."]
+}
