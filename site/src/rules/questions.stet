@@ -53,13 +53,18 @@ fn question_about(directory: Directory, possible: Possible, field: Field) -> Que
   answers = match field {
     :street =>
       grouped(possible.doors, door => door.street).map(doors => Possible { ..possible, doors })
-    :zone => grouped(possible.doors, door => door.zone).map(doors => Possible { ..possible, doors })
+    :zone => by_zone(possible)
     :number => by_number(directory, possible)
     :name => by_name(directory, possible)
     :day => by_day(directory, possible)
   }
 
   if 2 <= answers.size <= max_answers { Question { field, answers } } else { none }
+}
+
+fn by_zone(possible: Possible) -> List<Possible> {
+  in_order = possible.doors.sorted_by(door => door.zone)
+  grouped(in_order, door => door.zone).map(doors => Possible { ..possible, doors })
 }
 
 // The clerk needn't tell apart two numbers that lead to the same routes.

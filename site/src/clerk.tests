@@ -1,0 +1,20 @@
+// What page tests share: ways to read the desk, and to work through the first bag.
+import test_tabs { BrowserTab, css }
+
+pub fn title(tab: BrowserTab) -> Text { tab.texts(css(".slip h2")).join("") }
+
+pub fn explanation(tab: BrowserTab) -> Text { tab.texts(css(".slip .words p")).join("") }
+
+pub fn choices(tab: BrowserTab) -> List<Text> { tab.texts(css(".choice strong")) }
+
+pub fn press_each(tab: BrowserTab, keys: Str) {
+  for key in keys.words() { tab.press(key) }
+}
+
+// The right keys for each letter of the first bag.
+const right_keys = ["b", "", "b", "", "b", "b", "r", "c", "", "x b", "", "b b"]
+
+// Sorts letters correctly from the start, until the one with this number is on the desk.
+pub fn sort_up_to(tab: BrowserTab, number: Int) {
+  for keys in right_keys[..number - 1] { press_each(tab, "{keys} enter") }
+}

@@ -1,0 +1,52 @@
+.slip {
+  display: flex;
+  flex: 1;
+  flex-direction: column;
+  gap: .75rem;
+  padding: 1rem 1.1rem;
+  border: 1px solid var(--border);
+  border-radius: 12px;
+  background: var(--card);
+}
+
+h2 { margin: 0; font-size: 1.4rem }
+.words p { margin: .2rem 0 0; color: var(--muted-foreground) }
+
+.choices {
+  display: grid;
+  grid-template-columns: repeat(auto-fit, minmax(min(15rem, 100%), 1fr));
+  gap: .45rem;
+}
+
+.choice {
+  justify-content: start;
+  gap: .65rem;
+  height: auto;
+  min-height: 2.9rem;
+  padding: .35rem .65rem;
+  text-align: start;
+  white-space: normal;
+}
+
+.choice:hover { border-color: var(--primary) }
+
+.choice > kbd {
+  display: grid;
+  flex: none;
+  place-items: center;
+  width: 1.8rem;
+  height: 1.8rem;
+  border: 0;
+  border-radius: 6px;
+  background: var(--foreground);
+  color: var(--background);
+  font: 700 .95rem var(--font-sans);
+}
+
+.label { display: grid; flex: 1; line-height: 1.25 }
+.label strong { font-size: 1rem }
+.label small { color: var(--muted-foreground); font-weight: 400 }
+.routes { display: flex; flex-wrap: wrap; gap: .2rem; justify-content: end; max-width: 50% }
+
+footer { display: flex; flex-wrap: wrap; gap: .5rem; margin-top: auto }
+.end { margin-inline-start: auto }
