@@ -28,6 +28,8 @@
   line-height: 1.5;
 }
 
+h2, h3 { font-family: var(--font-heading) }
+
 .office {
   display: flex;
   flex-direction: column;

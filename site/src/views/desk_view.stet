@@ -1,7 +1,9 @@
 // The clerk's desk, with the letter that's on it.
 import ./blotter { Blotter }
 import ./slip { Slip }
+import ./town_map { TownMap }
 import ../desk
+import ../drawing/pins { highlights_for }
 
 pub view Desk() {
   if desk.shift.on_desk() is some(case) {
@@ -10,6 +12,7 @@ pub view Desk() {
         <Blotter case={case} key={desk.shift.position}/>
         <Slip inquiry={case.inquiry}/>
       </div>
+      <TownMap highlights={highlights_for(case.inquiry)}/>
     </div>
   } else {
     <h2>"The bag is empty"</h2>

@@ -1,6 +1,7 @@
 // Short phrases for lists of numbers, dates and trays.
 import time { Date }
-import ../rules/addresses { Order }
+import ../rules/addresses { Door, Order }
+import ../rules/groups { grouped }
 import ../rules/inquiries { Tray }
 
 // Joins items as in "a, b or c".
@@ -28,6 +29,18 @@ fn run_end(numbers: [Int], first: Int, step: Int) -> Int {
   var last = first
   while numbers.has(last + step) { last += step }
   last
+}
+
+// Gives doors as in "10–19 Mill Lane; 4 Pear Row", or just counts them if that would be long.
+pub fn door_list(doors: [Door]) -> Text {
+  streets = grouped(doors, door => door.street)
+  if streets.size > 3 {
+    return "{Set.of(doors).size} doors in {streets.size} streets"
+  }
+
+  streets
+    .map(same => "{number_list(same.map(door => Int(door.number)))} {same[0].street}")
+    .join("; ")
 }
 
 pub fn month_name(day: Date) -> Str { time.month_names[day.month - 1] }
