@@ -55,7 +55,7 @@ body::before {
 .masthead p { margin: 0; color: var(--muted-foreground); font-size: .875rem }
 
 .workspace { display: grid; grid-template-columns: minmax(0, 1fr) minmax(0, 1.08fr); gap: .8rem }
-.workspace > .stack { display: flex; flex-direction: column; gap: .8rem }
+.office .stack { display: flex; flex-direction: column; gap: .8rem }
 
 button.primary kbd { border-color: #fff6; background: none; color: inherit }
 

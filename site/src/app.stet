@@ -24,7 +24,7 @@ view Page() {
         <p>"Tidewell sorting office, 1962. These are the letters that beat the machine."</p>
       </hgroup>
     </header>
-    <main><Desk/></main>
+    <main class="stack"><Desk/></main>
     <InkFilters/>
   </div>
 }

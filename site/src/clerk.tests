@@ -7,12 +7,15 @@ pub fn explanation(tab: BrowserTab) -> Text { tab.texts(css(".slip .words p")).j
 
 pub fn choices(tab: BrowserTab) -> List<Text> { tab.texts(css(".choice strong")) }
 
+// The counts for the bag, for Wren, Lark, Robin, Heron and Gull, and for the return pile.
+pub fn counts(tab: BrowserTab) -> Text { tab.texts(css(".plate b")).join(" ") }
+
 pub fn press_each(tab: BrowserTab, keys: Str) {
   for key in keys.words() { tab.press(key) }
 }
 
 // The right keys for each letter of the first bag.
-const right_keys = ["b", "", "b", "", "b", "b", "r", "c", "", "x b", "", "b b"]
+const right_keys = ["b", "", "b", "", "b", "b", "r", "b", "", "x b", "", "b a"]
 
 // Sorts letters correctly from the start, until the one with this number is on the desk.
 pub fn sort_up_to(tab: BrowserTab, number: Int) {

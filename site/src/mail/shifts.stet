@@ -37,6 +37,9 @@ pub fn Shift.on_desk(self) -> read Case? { @cases.get(@position) }
 
 pub fn Shift.is_over(self) -> Bool { @position == @cases.size }
 
+// The letter on the desk isn't counted.
+pub fn Shift.count_in_bag(self) -> Int { max(@cases.size - @position - 1, 0) }
+
 pub fn Shift.reply(edit self, reply: Reply) {
   claim @letters() == old @letters()
 

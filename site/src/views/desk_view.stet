@@ -2,6 +2,7 @@
 import ./blotter { Blotter }
 import ./slip { Slip }
 import ./town_map { TownMap }
+import ./trays { Trays }
 import ../desk
 import ../drawing/pins { highlights_for }
 
@@ -17,4 +18,5 @@ pub view Desk() {
   } else {
     <h2>"The bag is empty"</h2>
   }
+  <Trays/>
 }

@@ -1,7 +1,10 @@
-.map-frame {
+figure {
   --land: light-dark(#f9f1dc, #2b2822);
   --line: light-dark(#cdbf9f, #4d473b);
   --lettering: light-dark(#5f5440, #c9bea6);
+}
+
+.map-frame {
   display: flex;
   flex-direction: column;
   margin: 0;
