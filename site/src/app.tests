@@ -133,3 +133,26 @@ test "a tray opens to show its letters, and keys don't reach the desk meanwhile"
   tab.click("Returns, 0 letters")
   expect tab.is_visible("No letters have been put here yet.")
 }
+
+test "the report adds up a perfect bag" {
+  tab = open_tab("/")
+  sort_up_to(tab, 13)
+  expect tab.texts(css(".summary h2")) == ["12 of 12 went to the right place"]
+  expect tab.texts(css(".summary dd")) == ["4", "3", "10"]
+  expect tab.count(css(".mistake")) == 0
+}
+
+test "the report shows each mistake, and where the letter belonged" {
+  tab = open_tab("/")
+  press_each(
+    tab,
+    "a enter enter r enter enter b enter b enter r enter b enter enter x b enter enter b a enter",
+  )
+  expect tab.texts(css(".summary h2")) == ["10 of 12 went to the right place"]
+  expect tab.texts(css(".mistake")) == [
+    "Edith Crane", "14 Mill Lane (Wren)", "Lark", "Wrong tray",
+    "Dr Wynn Hale", "34 High Street (Robin)", "Returns", "Returned needlessly",
+  ]
+  tab.click("Undo")
+  expect title(tab) == "Who is it for?"
+}

@@ -1,5 +1,6 @@
 // The clerk's desk, with the letter that's on it.
 import ./blotter { Blotter }
+import ./report { Report }
 import ./slip { Slip }
 import ./town_map { TownMap }
 import ./trays { Trays }
@@ -16,7 +17,7 @@ pub view Desk() {
       <TownMap highlights={highlights_for(case.inquiry)}/>
     </div>
   } else {
-    <h2>"The bag is empty"</h2>
+    <Report cases={desk.shift.cases}/>
   }
   <Trays/>
 }

@@ -3,10 +3,6 @@
   flex: 1;
   flex-direction: column;
   gap: .75rem;
-  padding: 1rem 1.1rem;
-  border: 1px solid var(--border);
-  border-radius: 12px;
-  background: var(--card);
 }
 
 h2 { margin: 0; font-size: 1.4rem }

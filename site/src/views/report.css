@@ -1,0 +1,23 @@
+.report { display: grid; grid-template-columns: minmax(0, 2fr) minmax(0, 3fr); gap: .8rem }
+
+.summary {
+  display: flex;
+  flex-direction: column;
+  gap: .5rem;
+}
+
+.summary.sheet { padding: 1.6rem }
+.summary > * { margin: 0 }
+h2 { font-size: 2.4rem; line-height: 1.1 }
+
+dl { display: grid; padding: 1rem 0 }
+dl div { display: flex; align-items: baseline; justify-content: space-between; padding: .6rem 0; border-top: 1px dashed var(--border) }
+dt { font-size: 1rem }
+dd { margin: 0; font: 700 1.5rem var(--font-heading) }
+
+.summary > footer { display: flex; flex-wrap: wrap; gap: .5rem; justify-content: space-between; margin-top: auto }
+.mistake { color: var(--primary-text); font-weight: 700 }
+
+@media (width < 54rem) {
+  .report { grid-template-columns: minmax(0, 1fr) }
+}
