@@ -156,3 +156,14 @@ test "the report shows each mistake, and where the letter belonged" {
   tab.click("Undo")
   expect title(tab) == "Who is it for?"
 }
+
+test "the next bag opens only when it's asked for, with empty trays" {
+  tab = open_tab("/")
+  tab.press("n")
+  sort_up_to(tab, 13)
+  press_each(tab, "enter enter")
+  expect tab.is_visible("The carriers are back from bag 1")
+  tab.press("n")
+  expect tab.texts(css(".bag .plate")) == ["Left in bag 2 11"] and tab.is_disabled("Undo")
+  expect counts(tab).words().list().sum(count => count.to_int() else 0) <= 12
+}

@@ -6,7 +6,7 @@ import ./rules/inquiries { Reply }
 import ./words/phrases { answer_key }
 import ./words/prompts { prompt_for }
 
-pub type Action = reply(Reply) | undo
+pub type Action = reply(Reply) | undo | next_bag
 
 pub fn commands_for(shift: Shift) -> List<Command<Action>> {
   var commands: List<Command<Action>> = [
@@ -14,7 +14,9 @@ pub fn commands_for(shift: Shift) -> List<Command<Action>> {
     Command { id: :undo, label: "Undo", keys: "mod+z" },
   ]
 
-  case = shift.on_desk() else return commands
+  case = shift.on_desk()
+    else return commands + [Command { id: :next_bag, label: "Open the next bag", keys: "n" }]
+
   for position, choice in prompt_for(case.inquiry).choices {
     keys = Keys.of(answer_key(position).lower_ascii()) else panic("an answer's key is a letter")
     commands.push(Command { id: :reply(:choose(position)), label: choice.label, keys })
@@ -29,5 +31,6 @@ pub fn run(action: Action) {
   match action {
     :reply(reply) => desk.reply(reply)
     :undo => desk.undo()
+    :next_bag => desk.open_next_bag()
   }
 }

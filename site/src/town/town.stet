@@ -57,6 +57,8 @@ pub const directory: Frozen<Directory> = Frozen.of(Directory(stretches, orders) 
   panic("Tidewell's directory contradicts itself")
 })
 
+pub const doors = directory.doors()
+
 // This is for addresses that are written in the source, so a wrong one is a bug.
 pub fn door(number: Int, street: Str) -> Door {
   find_door(stretches, number, street) else panic("Tidewell has no such door")

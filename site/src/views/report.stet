@@ -40,7 +40,7 @@ pub view Report(cases: [Case]) {
 
   <div class="report">
     <section class="summary sheet">
-      <p class="muted">"The carriers are back"</p>
+      <p class="muted">"The carriers are back from bag {desk.bag}"</p>
       <h2>"{@totals.right} of {@totals.checked} went to the right place"</h2>
       <p>{remark(@totals)}</p>
       <dl>
@@ -49,6 +49,9 @@ pub view Report(cases: [Case]) {
         <div><dt>"Answers from you"</dt><dd>"{@totals.replies}"</dd></div>
       </dl>
       <footer>
+        <button class="primary" aria-label="Open the next bag" on.click={desk.open_next_bag()}>
+          "Open the next bag" <KeyCaps keys="n"/>
+        </button>
         <button
           class="ghost"
           aria-label="Undo"

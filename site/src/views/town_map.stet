@@ -8,8 +8,6 @@ import ../town/town
 import ../words/phrases { door_list }
 import ./route_badge { RouteBadge }
 
-const all_doors = town.directory.doors()
-
 // With no highlights, every house is lit.
 pub view TownMap(highlights: Highlights? = none) {
   <figure class="map-frame">
@@ -18,7 +16,7 @@ pub view TownMap(highlights: Highlights? = none) {
         <Ground/>
         <Streets/>
         for landmark in Landmark.all { <LandmarkSign landmark={landmark}/> }
-        for door in all_doors key door.address() {
+        for door in town.doors key door.address() {
           <House door={door} is_lit={highlights?.doors.has(door) else true}/>
         }
         if highlights is some(shown) {

@@ -17,7 +17,7 @@ pub view Trays() {
   <section class="trays" aria-label="Trays">
     <div class="tray bag">
       <Pile count={@waiting}/>
-      <span class="plate">"In the bag " <b>"{@waiting}"</b></span>
+      <span class="plate">"Left in bag {desk.bag} " <b>"{@waiting}"</b></span>
     </div>
     for route in Route.all {
       <TrayButton
