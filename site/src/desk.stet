@@ -1,21 +1,29 @@
-// The state of the clerk's desk. Views read it, and change it only through the functions here.
-import ./mail/bags
-import ./mail/shifts { Case, Shift }
+// The state of the clerk's desk, which is kept in the browser. Views read it, and change it only
+// through the functions here.
+import storage
+import ./mail/saves { Save }
+import ./mail/shifts { Shift }
 import ./rules/inquiries { Reply }
 
-pub var bag = 1
-pub var shift = shift_for(1)
+live store = storage.slot("shift", Save.fresh(1))
 
-fn shift_for(number: Int) -> Shift { Shift(bags.pack(number).map(letter => Case(letter))) }
+pub live bag = @store.value.bag
+pub live shift = @store.value.resume()
 
-pub fn reply(given: Reply) { @shift.reply(given) }
+// This changes the shift that's on the screen, and not one that another tab has just saved, since a
+// key means nothing apart from the question that the clerk was looking at.
+fn change(make_change: fn(edit Shift)) {
+  var changed = copy @shift
+  make_change(edit changed)
+  @store.set(Save.of(@bag, changed))
+}
 
-pub fn take_next() { @shift.take_next() }
+pub fn reply(given: Reply) { change(it => it.reply(given)) }
 
-pub fn undo() { @shift.undo() }
+pub fn take_next() { change(it => it.take_next()) }
+
+pub fn undo() { change(it => it.undo()) }
 
 pub fn open_next_bag() {
-  if not @shift.is_over() { return }
-  @bag += 1
-  @shift = shift_for(@bag)
+  if @shift.is_over() { @store.set(Save.fresh(@bag + 1)) }
 }
