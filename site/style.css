@@ -54,14 +54,7 @@ body::before {
 .masthead h1 { margin: 0; font-size: 1.65rem; line-height: 1.15 }
 .masthead p { margin: 0; color: var(--muted-foreground); font-size: .875rem }
 
-/* A sheet of paper. A table on it takes its color from --background. */
-.sheet {
-  --background: var(--card);
-  padding: 1rem 1.1rem;
-  border: 1px solid var(--border);
-  border-radius: 12px;
-  background: var(--card);
-}
+.card { padding: 1rem 1.1rem; border: 1px solid var(--border); border-radius: 12px }
 
 .workspace { display: grid; grid-template-columns: minmax(0, 1fr) minmax(0, 1.08fr); gap: .8rem }
 .office .stack { display: flex; flex-direction: column; gap: .8rem }

@@ -1,14 +1,25 @@
 import widgets/shortcuts
+import widgets/tabs
 import ./commands { commands_for, run }
 import ./desk
 import ./views/desk_view { Desk }
+import ./views/directory_view { Orders, Streets }
 import ./views/envelope { InkFilters }
 
+table Screen | title: Str {
+  desk       | "Desk"
+  streets    | "Streets"
+  orders     | "Forwarding"
+}
+
 view Page() {
+  var screen = Screen.desk
   var listener = shortcuts.Listener()
   live keys = commands_for(desk.shift)
 
   fn press(key: KeyEvent) {
+    if @screen != :desk { return }
+
     // A key that's held down mustn't answer a question that the clerk hasn't seen yet.
     if key.repeat { return }
     if @listener.press(key, @keys) is some(action) { run(action) }
@@ -23,8 +34,25 @@ view Page() {
         <h1>"Where Does This Letter Go"</h1>
         <p>"Tidewell sorting office, 1962. These are the letters that beat the machine."</p>
       </hgroup>
+      <tabs.Tabs
+        id="screens"
+        aria-label="Screens"
+        items={Screen.all}
+        selected={@screen}
+        on.select={@screen = value}
+      >
+        view label(tab) { {tab.title} }
+      </tabs.Tabs>
     </header>
-    <main class="stack"><Desk/></main>
+    <main>
+      <tabs.Panel id="screens" class="stack">
+        match @screen {
+          :desk => <Desk/>
+          :streets => <Streets/>
+          :orders => <Orders/>
+        }
+      </tabs.Panel>
+    </main>
     <InkFilters/>
   </div>
 }

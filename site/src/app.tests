@@ -1,4 +1,4 @@
-import test_tabs { css, open_tab }
+import test_tabs { css, open_tab, wait }
 import ./clerk { choices, counts, explanation, press_each, sort_up_to, title }
 
 with test_tabs
@@ -198,4 +198,35 @@ test "a save that has been tampered with can't skip a letter, and one that's rui
   tab.store(:local, "shift", "nonsense")
   tab.reload()
   expect title(tab) == "Which street is it?"
+}
+
+test "searching the streets lists their stretches and lights their doors" {
+  tab = open_tab("/")
+  tab.click("Streets")
+  expect tab.count(css(".house.lit")) == 380
+  tab.type("Search the streets", "quay")
+  wait(1s)
+  expect tab.texts(css("td"))
+    == ["Quay Side", "1–15 odd", "3", "Heron", "Quay Side", "17–31 odd", "4", "Gull"]
+  expect tab.count(css(".house.lit")) == 16
+}
+
+test "searching the orders lists them and draws each move" {
+  tab = open_tab("/")
+  tab.click("Forwarding")
+  expect tab.count(css(".move")) == 9
+  tab.type("Search the orders", "ashby")
+  wait(1s)
+  expect tab.texts(css("td")) == ["Tom Ashby", "21 Quay Side", "12 Hill Lane", "1 March", "14 June"]
+  expect tab.count(css(".move")) == 1
+}
+
+test "keys don't answer a question that's out of sight" {
+  tab = open_tab("/")
+  tab.click("Forwarding")
+  press_each(tab, "a r")
+  tab.click("Desk")
+  expect title(tab) == "Which street is it?"
+  tab.press("b")
+  expect title(tab) == "That settles it: Wren"
 }

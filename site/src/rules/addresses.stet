@@ -41,7 +41,7 @@ pub fn Stretch.has(self, door: Door) -> Bool {
     and door.route == @route
 }
 
-fn Stretch.doors(self) -> List<Door> {
+pub fn Stretch.doors(self) -> List<Door> {
   claim every door: Door { result.has(door) == @has(door) }
 
   var doors = List<Door>()

@@ -6,7 +6,7 @@
   gap: .5rem;
 }
 
-.summary.sheet { padding: 1.6rem }
+.summary.card { padding: 1.6rem }
 .summary > * { margin: 0 }
 h2 { font-size: 2.4rem; line-height: 1.1 }
 

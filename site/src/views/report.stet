@@ -39,7 +39,7 @@ pub view Report(cases: [Case]) {
   live totals = tally(cases)
 
   <div class="report">
-    <section class="summary sheet">
+    <section class="summary card">
       <p class="muted">"The carriers are back from bag {desk.bag}"</p>
       <h2>"{@totals.right} of {@totals.checked} went to the right place"</h2>
       <p>{remark(@totals)}</p>
@@ -76,7 +76,7 @@ view Results(cases: [Case]) {
   ]
   live table = data_table.table(@rows, row => "{row.position}", @columns)
 
-  <div class="sheet">
+  <div class="card">
     <data_table.Table table={@table} label="Results">
       view cell(row, field) {
         <span class.mistake={row.is_mistake}>"{@table.cell_text(row, field)}"</span>

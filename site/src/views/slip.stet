@@ -10,7 +10,7 @@ import ../words/prompts { Choice, Prompt, prompt_for }
 pub view Slip(inquiry: Inquiry) {
   live prompt = prompt_for(inquiry)
 
-  <section class="slip sheet" aria-label="Question">
+  <section class="slip card" aria-label="Question">
     <div class="words" aria-live="polite">
       <h2>{@prompt.title}</h2>
       <p>{@prompt.lines.join(" ")}</p>

@@ -8,24 +8,23 @@ import ../town/town
 import ../words/phrases { door_list }
 import ./route_badge { RouteBadge }
 
-// With no highlights, every house is lit.
-pub view TownMap(highlights: Highlights? = none) {
+pub view TownMap(highlights: Highlights) {
+  live lit = Set.of(highlights.doors)
+
   <figure class="map-frame">
     <Zoomable label="Map of {town.name}" most={4.0}>
       <svg class="map" viewBox="0 -24 800 584" role="img" aria-label="Streets, colored by route">
         <Ground/>
         <Streets/>
         for landmark in Landmark.all { <LandmarkSign landmark={landmark}/> }
+        for i, order in highlights.orders key i { <Move order={order}/> }
         for door in town.doors key door.address() {
-          <House door={door} is_lit={highlights?.doors.has(door) else true}/>
+          <House door={door} is_lit={@lit.has(door)}/>
         }
-        if highlights is some(shown) {
-          for order in shown.orders key order.person { <Move order={order}/> }
-          for pin in shown.pins key pin.door.address() { <MapPin pin={pin}/> }
-        }
+        for pin in highlights.pins key pin.door.address() { <MapPin pin={pin}/> }
       </svg>
     </Zoomable>
-    if highlights is some(shown) { <Caption doors={shown.doors}/> }
+    <Caption doors={highlights.doors}/>
   </figure>
 }
 
@@ -37,7 +36,7 @@ view Caption(doors: [Door]) {
       if on_route.is_empty() { continue }
       <span><RouteBadge route={route}/>" {door_list(on_route)}"</span>
     }
-    if doors.is_empty() { <span>"No door is suggested for this letter."</span> }
+    if doors.is_empty() { <span>"No doors to show."</span> }
   </figcaption>
 }
 

@@ -1,0 +1,112 @@
+// The directory's two books. The map follows whatever each is searched for.
+import fields
+import time { Date }
+import extra/data_table { column }
+import ./route_badge { RouteBadge }
+import ./town_map { TownMap }
+import ../drawing/pins { Highlights }
+import ../town/town
+import ../words/phrases { day_and_month, number_list }
+
+// `position` is the row's place in the directory.
+data StreetRow { position: Size, street: Text, numbers: Text, zone: Int, route: Text }
+StreetRow is fields.Fields
+
+const street_rows = List.filled_by(town.directory.stretches.size, position => {
+  stretch = town.directory.stretches[position]
+  numbers = number_list(stretch.doors().map(door => Int(door.number)))
+  StreetRow {
+    position,
+    street: stretch.street,
+    numbers,
+    zone: stretch.zone,
+    route: stretch.route.title,
+  }
+})
+
+pub view Streets() {
+  live columns = [
+    column("street", "Street"),
+    column("numbers", "Numbers", sortable: false),
+    column("zone", "Zone"),
+    column("route", "Route"),
+  ]
+  live table = data_table.table(street_rows, row => "{row.position}", @columns, is_paged: false)
+  live doors =
+    @table.matching_rows().flat_map(row => town.directory.stretches[row.position].doors())
+
+  <div class="workspace">
+    <section class="card stack">
+      <header>
+        <h2>"Streets"</h2>
+        <data_table.Search table={@table} label="Search the streets"/>
+      </header>
+      <data_table.Table table={@table} label="Streets" cards={false} style.max-height="32rem">
+        view cell(row, field) {
+          match field {
+            "route" => <RouteBadge route={town.directory.stretches[row.position].route}/>
+            else => "{@table.cell_text(row, field)}"
+          }
+        }
+      </data_table.Table>
+    </section>
+    <TownMap highlights={Highlights { doors: @doors, orders: [] }}/>
+  </div>
+}
+
+data OrderRow {
+  position: Size,
+  person: Text,
+  from: Text,
+  to: Text,
+  first_day: Date,
+  last_day: Date,
+}
+
+OrderRow is fields.Fields
+
+const order_rows = List.filled_by(town.directory.orders.size, position => {
+  order = town.directory.orders[position]
+  OrderRow {
+    position,
+    person: order.person,
+    from: order.from.address(),
+    to: order.to.address(),
+    first_day: order.first_day,
+    last_day: order.last_day,
+  }
+})
+
+pub view Orders() {
+  live columns = [
+    column("person", "Only for"),
+    column("from", "Old address"),
+    column("to", "New address"),
+    column("first_day", "From"),
+    column("last_day", "Until"),
+  ]
+  live table = data_table.table(order_rows, row => "{row.position}", @columns)
+  live orders = @table.matching_rows().map(row => town.directory.orders[row.position])
+
+  <div class="workspace">
+    <section class="card stack">
+      <header>
+        <h2>"Forwarding orders"</h2>
+        <data_table.Search table={@table} label="Search the orders"/>
+      </header>
+      <p class="muted">
+        "An order is for one person, and for letters postmarked on or between its two dates."
+      </p>
+      <data_table.Table table={@table} label="Forwarding orders">
+        view cell(row, field) {
+          match field {
+            "first_day" => "{day_and_month(row.first_day)}"
+            "last_day" => "{day_and_month(row.last_day)}"
+            else => "{@table.cell_text(row, field)}"
+          }
+        }
+      </data_table.Table>
+    </section>
+    <TownMap highlights={Highlights { doors: @orders.map(order => order.to), orders: @orders }}/>
+  </div>
+}
