@@ -2,6 +2,8 @@ import widgets/shortcuts
 import widgets/tabs
 import ./commands { commands_for, run }
 import ./desk
+import ./mail/letters { Letter }
+import ./views/composer { Composer }
 import ./views/desk_view { Desk }
 import ./views/directory_view { Orders, Streets }
 import ./views/envelope { InkFilters }
@@ -10,6 +12,7 @@ table Screen | title: Str {
   desk       | "Desk"
   streets    | "Streets"
   orders     | "Forwarding"
+  write      | "Write a letter"
 }
 
 view Page() {
@@ -26,6 +29,11 @@ view Page() {
 
     // On a control, Enter belongs to that control.
     if key.key == "Enter" and key.target_is_self { desk.take_next() }
+  }
+
+  fn post(letter: Letter) {
+    desk.add(letter)
+    @screen = :desk
   }
 
   <div class="office" on.keydown={press(event)}>
@@ -50,6 +58,7 @@ view Page() {
           :desk => <Desk/>
           :streets => <Streets/>
           :orders => <Orders/>
+          :write => <Composer on.post={post(value)}/>
         }
       </tabs.Panel>
     </main>

@@ -1,6 +1,7 @@
 // The state of the clerk's desk, which is kept in the browser. Views read it, and change it only
 // through the functions here.
 import storage
+import ./mail/letters { Letter }
 import ./mail/saves { Save }
 import ./mail/shifts { Shift }
 import ./rules/inquiries { Reply }
@@ -23,6 +24,8 @@ pub fn reply(given: Reply) { change(it => it.reply(given)) }
 pub fn take_next() { change(it => it.take_next()) }
 
 pub fn undo() { change(it => it.undo()) }
+
+pub fn add(letter: Letter) { change(it => it.add(letter)) }
 
 pub fn open_next_bag() {
   if @shift.is_over() { @store.set(Save.fresh(@bag + 1)) }

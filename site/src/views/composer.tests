@@ -1,0 +1,79 @@
+import test_tabs { BrowserTab, css, open_tab }
+import ../clerk { choices, counts, press_each, sort_up_to, title }
+
+with test_tabs
+
+fn write(tab: BrowserTab, name: Str, number: Str, street: Str, zone: Str) {
+  tab.click("Write a letter")
+  for (label, text) in [("Name", name), ("Number", number), ("Street", street), ("Zone", zone)] {
+    tab.type(label, text)
+  }
+}
+
+fn forecast(tab: BrowserTab) -> Text { tab.texts(css(".forecast strong")).join("") }
+
+test "a written letter goes on the desk, ahead of the one that was waiting" {
+  tab = open_tab("/")
+  write(tab, "Zoë", "3", " ?ell  street", "")
+  expect forecast(tab) == "Which street is it?"
+  tab.press_in("Zone", "enter")
+  expect choices(tab) == ["Bell Street", "Well Street"] and counts(tab) == "12 0 0 0 0 0 0"
+  press_each(tab, "b enter")
+  expect choices(tab) == ["Hill Lane", "Mill Lane"] and counts(tab) == "11 0 0 0 0 1 0"
+}
+
+test "the forecast follows the name and the postmark" {
+  tab = open_tab("/")
+  write(tab, "ida pell", "7", "Pear Row", "1")
+  expect forecast(tab) == "Routed without asking: Gull"
+  tab.type("Month", "September")
+  expect forecast(tab) == "Routed without asking: Wren"
+  tab.type("Month", "August")
+  tab.type("Posted on", "31")
+  expect forecast(tab) == "Routed without asking: Gull"
+  tab.type("Name", " ")
+  expect forecast(tab) == "Routed without asking: Wren"
+}
+
+test "a letter needs some address and a real postmark" {
+  tab = open_tab("/")
+  write(tab, "Kit", "", "[]", "2")
+  expect tab.is_visible("Give it at least a number or a street.")
+    and tab.is_disabled("Put it on the desk")
+  tab.type("Number", "5")
+  tab.type("Posted on", "31")
+  tab.press_in("Posted on", "enter")
+  expect tab.is_visible("June has no such day.")
+  tab.click("Desk")
+  expect counts(tab) == "11 0 0 0 0 0 0"
+}
+
+test "a draft lasts while the directory is open" {
+  tab = open_tab("/")
+  write(tab, "Kit", "5", "Rope", "")
+  tab.click("Forwarding")
+  tab.click("Write a letter")
+  expect tab.value("Street") == "Rope"
+}
+
+test "each example shows a different kind of trouble" {
+  tab = open_tab("/")
+  tab.click("Write a letter")
+  tab.click("Muddled")
+  expect forecast(tab) == "Which did the sender mean?"
+  tab.click("Moved away")
+  expect forecast(tab) == "Who is it for?"
+  tab.click("Left in the rain")
+  expect forecast(tab) == "Which zone is it?"
+}
+
+test "the report lists a written letter, but doesn't mark it" {
+  tab = open_tab("/")
+  sort_up_to(tab, 13)
+  write(tab, "Kit", "5", "Rope Walk", "4")
+  tab.click("Put it on the desk")
+  expect title(tab) == "Routed without asking: Gull"
+  tab.click("Finish the bag")
+  expect tab.texts(css(".summary h2")) == ["12 of 12 went to the right place"]
+  expect tab.texts(css("tr:last-child td")) == ["Kit", "Not known", "Gull", "Your own letter"]
+}
