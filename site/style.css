@@ -38,8 +38,10 @@ h2, h3 { font-family: var(--font-heading) }
   min-height: 100dvh;
   margin: 0 auto;
   padding: 1.1rem clamp(.75rem, 2vw, 1.75rem) .9rem;
-  outline: none;
 }
+
+/* These take the focus only when the button that had it has gone. */
+.office, [role=tabpanel] { outline: none }
 
 body::before {
   content: "";

@@ -27,8 +27,11 @@ view Page() {
     if key.repeat { return }
     if @listener.press(key, @keys) is some(action) { run(action) }
 
-    // On a control, Enter belongs to that control.
-    if key.key == "Enter" and key.target_is_self { desk.take_next() }
+    // On a button, Enter belongs to that button.
+    if key.key == "Enter" and Window.find("button:focus", "id").is_empty() {
+      key.prevent_default()
+      desk.take_next()
+    }
   }
 
   fn post(letter: Letter) {
@@ -53,7 +56,7 @@ view Page() {
       </tabs.Tabs>
     </header>
     <main>
-      <tabs.Panel id="screens" class="stack">
+      <tabs.Panel id="screens" class="stack" tabindex="-1">
         match @screen {
           :desk => <Desk/>
           :streets => <Streets/>

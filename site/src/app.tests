@@ -230,3 +230,25 @@ test "keys don't answer a question that's out of sight" {
   tab.press("b")
   expect title(tab) == "That settles it: Wren"
 }
+
+test "Enter takes the next letter wherever the focus is, unless it's on another button" {
+  tab = open_tab("/")
+  tab.press("b")
+  tab.press_in("Undo", "enter")
+  expect title(tab) == "Which street is it?"
+  tab.press("b")
+  tab.click(css(".blotter"))
+  tab.press("enter")
+  expect title(tab) == "Routed without asking: Robin"
+  tab.click(css(".map"))
+  tab.press("enter")
+  expect title(tab) == "Which house number is it?"
+}
+
+test "a key that's held down answers only one question" {
+  tab = open_tab("/")
+  sort_up_to(tab, 12)
+  tab.key_down("b")
+  tab.key_repeat("b")
+  expect title(tab) == "Who is it for?"
+}
