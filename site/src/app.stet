@@ -1,3 +1,5 @@
+import icons { Icon }
+import widgets/dialog
 import widgets/shortcuts
 import widgets/tabs
 import ./commands { commands_for, run }
@@ -7,6 +9,7 @@ import ./views/composer { Composer }
 import ./views/desk_view { Desk }
 import ./views/directory_view { Orders, Streets }
 import ./views/envelope { InkFilters }
+import ./views/help { Help }
 
 table Screen | title: Str {
   desk       | "Desk"
@@ -17,21 +20,18 @@ table Screen | title: Str {
 
 view Page() {
   var screen = Screen.desk
+  var shows_help = false
   var listener = shortcuts.Listener()
   live keys = commands_for(desk.shift)
 
   fn press(key: KeyEvent) {
-    if @screen != :desk { return }
-
-    // A key that's held down mustn't answer a question that the clerk hasn't seen yet.
-    if key.repeat { return }
-    if @listener.press(key, @keys) is some(action) { run(action) }
+    // The clerk mustn't answer a question that's out of sight, or one that a held key has just
+    // brought up.
+    if @screen != :desk or key.repeat { return }
 
     // On a button, Enter belongs to that button.
-    if key.key == "Enter" and Window.find("button:focus", "id").is_empty() {
-      key.prevent_default()
-      desk.take_next()
-    }
+    if key.key == "Enter" and not Window.find("button:focus", "id").is_empty() { return }
+    if @listener.press(key, @keys) is some(action) { run(action) }
   }
 
   fn post(letter: Letter) {
@@ -54,6 +54,9 @@ view Page() {
       >
         view label(tab) { {tab.title} }
       </tabs.Tabs>
+      <button class="icon ghost" aria-label="How it works" on.click={@shows_help = true}>
+        <Icon name={icons.circle_help}/>
+      </button>
     </header>
     <main>
       <tabs.Panel id="screens" class="stack" tabindex="-1">
@@ -65,6 +68,14 @@ view Page() {
         }
       </tabs.Panel>
     </main>
+    if @shows_help {
+      <Help
+        keys={@keys}
+        on.close={@shows_help = false}
+        on.restart={(@shows_help, @screen) = (false, :desk)}
+      />
+    }
+    <dialog.ConfirmDialog/>
     <InkFilters/>
   </div>
 }

@@ -2,27 +2,38 @@
 import widgets/shortcuts { Command, Keys }
 import ./desk
 import ./mail/shifts { Shift }
-import ./rules/inquiries { Reply }
+import ./rules/inquiries { Inquiry, Reply }
 import ./words/phrases { answer_key }
 import ./words/prompts { prompt_for }
 
-pub type Action = reply(Reply) | undo | next_bag
+pub type Action = reply(Reply) | next_letter | next_bag | undo
 
 pub fn commands_for(shift: Shift) -> List<Command<Action>> {
-  var commands: List<Command<Action>> = [
-    Command { id: :undo, label: "Undo", keys: "u" },
-    Command { id: :undo, label: "Undo", keys: "mod+z" },
-  ]
+  var commands = List<Command<Action>>()
+  match shift.on_desk() {
+    none => commands.push(Command { id: :next_bag, label: "Open the next bag", keys: "n" })
+    some(case) if case.inquiry.tray() is none => commands.append(replies_to(case.inquiry))
+    some(_) => commands.push(Command { id: :next_letter, label: "Next letter", keys: "enter" })
+  }
 
-  case = shift.on_desk()
-    else return commands + [Command { id: :next_bag, label: "Open the next bag", keys: "n" }]
+  if shift.can_undo() {
+    commands.push(Command { id: :undo, label: "Undo", keys: "u" })
+  }
 
-  for position, choice in prompt_for(case.inquiry).choices {
+  commands
+}
+
+fn replies_to(inquiry: Inquiry) -> List<Command<Action>> {
+  var commands = List<Command<Action>>()
+  for position, choice in prompt_for(inquiry).choices {
     keys = Keys.of(answer_key(position).lower_ascii()) else panic("an answer's key is a letter")
     commands.push(Command { id: :reply(:choose(position)), label: choice.label, keys })
   }
 
-  commands.push(Command { id: :reply(:cannot_read), label: "Can't tell", keys: "x" })
+  if inquiry.stage is :asking(_) {
+    commands.push(Command { id: :reply(:cannot_read), label: "Can't tell", keys: "x" })
+  }
+
   commands.push(Command { id: :reply(:send_back), label: "Return to sender", keys: "r" })
   commands
 }
@@ -30,7 +41,8 @@ pub fn commands_for(shift: Shift) -> List<Command<Action>> {
 pub fn run(action: Action) {
   match action {
     :reply(reply) => desk.reply(reply)
-    :undo => desk.undo()
+    :next_letter => desk.take_next()
     :next_bag => desk.open_next_bag()
+    :undo => desk.undo()
   }
 }

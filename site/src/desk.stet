@@ -30,3 +30,5 @@ pub fn add(letter: Letter) { change(it => it.add(letter)) }
 pub fn open_next_bag() {
   if @shift.is_over() { @store.set(Save.fresh(@bag + 1)) }
 }
+
+pub fn start_again() { @store.set(Save.fresh(1)) }

@@ -1,0 +1,5 @@
+.help { width: min(36rem, 100vw - 1.5rem) }
+h2 { font-size: 1.5rem }
+h3 { margin-bottom: 0; font-size: 1.1rem }
+ul { padding-inline-start: 1.2rem; list-style: disc }
+footer { display: flex; flex-wrap: wrap; gap: .5rem; justify-content: space-between }

@@ -1,0 +1,48 @@
+// How the page works, and a way to begin again.
+import widgets/dialog
+import widgets/shortcuts { Command }
+import ../commands { Action }
+import ../desk
+
+pub view Help(keys: [Command<Action>], on.close, on.restart) {
+  action start_again() {
+    skip if running
+
+    detail = "The trays will be emptied, and any letters that you wrote will be gone."
+    if await dialog.confirm(
+      "Start again from bag 1?",
+      detail: detail,
+      accept: "Start again",
+      is_destructive: true,
+    ) {
+      desk.start_again()
+      await on.restart()
+    }
+  }
+
+  <dialog.Dialog class="help" aria-label="How it works" on.close={on.close()}>
+    <h2>"How it works"</h2>
+    <p>
+      "The sorting machine can't read through a smear, but you can. The desk compares what the machine "
+      "did read with the town's directory, and asks you for the one detail that best separates the routes. "
+      "If an address contradicts itself, it offers the likeliest doors. Then look for a note on the envelope, "
+      "and find the place on the map."
+    </p>
+    <h3>"What you can count on"</h3>
+    <ul>
+      <li>
+        "Every address that's suggested exists, on the correct odd or even side of its street."
+      </li>
+      <li>"A letter is routed without asking only when all its candidates share one route."</li>
+      <li>
+        "Mail is forwarded only for the person named in an order, and only if it was postmarked within the order's dates."
+      </li>
+    </ul>
+    <h3>"Keys for the desk just now"</h3>
+    <shortcuts.Sheet commands={keys}/>
+    <footer>
+      <button class="ghost" on.click={start_again()}>"Start again from bag 1"</button>
+      <button class="primary" autofocus on.click={on.close()}>"Close"</button>
+    </footer>
+  </dialog.Dialog>
+}
