@@ -271,3 +271,17 @@ test "starting again asks first" {
   tab.click("Start again")
   expect counts(tab) == "11 0 0 0 0 0 0" and tab.count(css("dialog")) == 0
 }
+
+test "every screen fits a small phone" {
+  tab = open_tab("/")
+  tab.resize(340, 700)
+  for screen in ["Streets", "Forwarding", "Write a letter", "Desk"] {
+    tab.click(screen)
+    expect not tab.overflows_horizontally(css("html"))
+  }
+}
+
+test "no run of clicks and typing breaks the page" {
+  set_time_limit(120s)
+  open_tab("/").run_random_steps(80)
+}

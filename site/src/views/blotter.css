@@ -65,4 +65,12 @@ figcaption {
   font-size: .8rem;
 }
 
-samp { padding: 0; background: none; color: #fff3cf; font: .82rem/1.5 var(--font-mono); overflow-wrap: anywhere }
+samp {
+  padding: 0;
+  background: none;
+  color: #fff3cf;
+  font: clamp(.7rem, 2.4cqw, .85rem)/1.5 var(--font-mono);
+  text-align: center;
+  text-wrap: balance;
+  overflow-wrap: anywhere;
+}

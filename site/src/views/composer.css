@@ -5,8 +5,8 @@ p { margin: 0; max-width: none }
 .fields :is(input, select) { width: 100%; min-width: 0 }
 .long { grid-column: span 2 }
 
-footer { display: flex; flex-wrap: wrap; gap: .4rem; align-items: center; margin-top: auto }
-footer .primary { margin-inline-end: auto }
+.examples { display: flex; flex-wrap: wrap; gap: .4rem; align-items: center }
+footer { margin-top: auto }
 
 .forecast { flex: 1; color: var(--muted-foreground) }
 .forecast strong { display: block; color: var(--foreground); font: 700 1.15rem var(--font-heading) }

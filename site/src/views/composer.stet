@@ -54,20 +54,15 @@ pub view Composer(on.post: Letter) {
         <p class="muted">
           "Type "
           <code>"?"</code>
-          " for a blot, and put "
+          " for each blotted character, and put "
           <code>"[brackets]"</code>
           " round ink that's only smeared."
         </p>
         <Fields/>
         if @problem is some(message) { <p class="danger" role="alert">{message}</p> }
+        <Examples/>
         <footer>
           <button class="primary" disabled={@problem is not none}>"Put it on the desk"</button>
-          <span class="muted">"Or try:"</span>
-          for example in Example.all {
-            <button type="button" class="small" on.click={@draft = letter_from(example)}>
-              {example.title}
-            </button>
-          }
         </footer>
       </form>
     </div>
@@ -77,6 +72,17 @@ pub view Composer(on.post: Letter) {
         <strong>{@prompt.title}</strong> {@prompt.lines.join(" ")}
       </p>
     </div>
+  </div>
+}
+
+view Examples() {
+  <div class="examples">
+    <span class="muted">"Or try:"</span>
+    for example in Example.all {
+      <button type="button" class="small" on.click={@draft = letter_from(example)}>
+        {example.title}
+      </button>
+    }
   </div>
 }
 
