@@ -3,7 +3,7 @@
 import time { Date }
 import ./addresses { Directory, Door, Route, side_of }
 import ./candidates { Candidate, Possible, overlooks_nothing, possible_for, routes_of }
-import ./questions { Question, best_question }
+import ./questions { Question, best_question, question_about }
 import ./readings { fits, gap }
 import ./scans { Field, Scan }
 
@@ -28,7 +28,6 @@ pub type Inquiry {
   pub readonly possible: Possible,
   pub readonly stage: Stage,
   pub readonly replies: List<Reply> = [],
-  pub readonly answered: List<Field> = [],
   pub readonly unreadable: List<Field> = [],
 }
   claim every door in @possible.doors { @directory.has(door) }
@@ -75,10 +74,12 @@ pub fn Inquiry.reply(edit self, reply: Reply) {
   claim @scan == old @scan and @directory == old @directory
   claim @possible.is_within(old @possible)
   claim if old @tray() is not none { identical(self, old self) }
+  claim if reply is :choose(position) and old @stage is :asking(question) {
+    if position < question.answers.size { @possible == question.answers[position] }
+  }
 
   match (copy @stage, reply) {
     (:asking(question), :choose(position)) if position < question.answers.size => {
-      @answered.push(question.field)
       @possible = question.answers[position]
       @stage = next_stage(@directory, @scan, @possible, @unreadable)
     }
@@ -99,6 +100,16 @@ fn next_stage(directory: Directory, scan: Scan, possible: Possible, unreadable: 
   claim is_justified(result, directory, possible)
   claim result is :asking(_) | :offering(_) | :routed(_)
   claim (result is :routed(_)) == (routes_of(possible.candidates(directory)).size == 1)
+
+  // No smudge that the clerk hasn't given up on would leave fewer routes in doubt.
+  claim every field: Field {
+    if result is :asking(asked)
+        and scan.reading(field).has(gap)
+        and not unreadable.has(field)
+        and question_about(directory, possible, field) is some(other) {
+      asked.worst_case(directory) <= other.worst_case(directory)
+    }
+  }
 
   found = possible.candidates(directory)
   if routes_of(found) is [route] { return :routed(route) }
@@ -192,7 +203,8 @@ pub fn Inquiry.delivery(self) -> Candidate? {
   if @tray() is not none and is_deliverable(@possible, only) { only } else { none }
 }
 
-// A letter that's routed without asking is never in the wrong tray, whatever is under its smudges.
+// Whatever is under its smudges, a letter that's routed without asking is never in the wrong tray,
+// and never has a forwarding label that's meant for another person or another day.
 pub proof fn never_misroutes(inquiry: Inquiry, door: Door, person: Str, day: Date) {
   require inquiry.directory.has(door) and inquiry.scan.fits_exactly(door)
   require fits(inquiry.scan.name, person) and inquiry.scan.fits_day(day)
@@ -205,6 +217,10 @@ pub proof fn never_misroutes(inquiry: Inquiry, door: Door, person: Str, day: Dat
       some(order) => tray == :route(order.to.route)
       none => tray == :route(door.route)
     }
+  }
+
+  claim if was_opened and inquiry.replies.is_empty() and inquiry.delivery() is some(delivery) {
+    delivery.door == door and delivery.order == inquiry.directory.order_for(door, person, day)
   }
 
   overlooks_nothing(inquiry.directory, inquiry.scan, door, person, day)

@@ -47,7 +47,8 @@ pub spec fn Question.divides(self, possible: Possible) -> Bool {
   }
 }
 
-fn question_about(directory: Directory, possible: Possible, field: Field) -> Question? {
+// This is none if the field would have only one answer, or more than there are keys for.
+pub fn question_about(directory: Directory, possible: Possible, field: Field) -> Question? {
   claim if result is some(question) { question.field == field and question.divides(possible) }
 
   answers = match field {
