@@ -10,11 +10,7 @@ pub fn Case.new(take letter: Letter, replies: [Reply] = []) -> Case {
   claim result.letter == letter
 
   var inquiry = Inquiry(town.directory, letter.scan())
-  for reply in replies {
-    invariant inquiry.directory == town.directory
-
-    inquiry.reply(reply)
-  }
+  for reply in replies { inquiry.reply(reply) }
 
   Case { letter, inquiry }
 }

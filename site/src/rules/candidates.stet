@@ -139,12 +139,7 @@ pub proof fn overlooks_nothing(
     prove fits(scan.name, order.person)
     name = Addressee.named(if is_smudged(scan.name) { order.person } else { scan.name })
     prove possible.names.has(name) and name.has_order(order)
-    prove order.covers(day)
-    prove possible.may_follow(order)
   } else {
-    name: Addressee = if is_smudged(scan.name) { :someone_else } else { :named(scan.name) }
-    prove possible.names.has(name)
-    prove every order in directory.orders { not applies(order, door, name, day) }
     prove possible.may_stay_at(directory, door)
   }
 }

@@ -137,13 +137,8 @@ fn best_offers(scan: Scan, found: [Candidate]) -> List<Candidate> {
 
   ranked = found.sorted_by(candidate => scan.fit(candidate.door).map(fit => Int(fit)) else 0)
   leaders = Route.all.filter_map(route => ranked.first_where(it => it.route() == route))
-  prove every candidate in found { ranked.has(candidate) }
   prove every candidate in ranked {
     any leader in leaders { ranked.has(leader) and leader.route() == candidate.route() }
-  } by {
-    prove Route.all.has(candidate.route())
-    prove ranked.first_where(it => it.route() == candidate.route()) is some(first)
-      and leaders.has(first)
   }
 
   var others = ranked.filter(candidate => not leaders.has(candidate))
