@@ -1,0 +1,36 @@
+import test_tabs { open_tab }
+import ./clerk { counts, press_each, sort_up_to, title }
+
+with test_tabs
+
+test "a reload keeps a half-answered letter, the trays and undo" {
+  tab = open_tab("/")
+  sort_up_to(tab, 12)
+  tab.press("b")
+  tab.reload()
+  expect title(tab) == "Who is it for?" and counts(tab) == "0 2 1 2 1 4 1"
+  tab.press("u")
+  expect title(tab) == "Which street is it?"
+}
+
+test "two tabs share one desk" {
+  (first, second) = (open_tab("/"), open_tab("/"))
+  first.press("b")
+  second.press("a")
+  expect title(second) == "That settles it: Wren"
+  second.press("enter")
+  expect counts(first) == "10 1 0 1 0 0 0"
+}
+
+test "a save that has been tampered with can't skip a letter, and one that's ruined starts afresh" {
+  tab = open_tab("/")
+  press_each(tab, "x")
+  saved = tab.stored(:local, "shift") else panic("nothing was saved")
+  expect saved.contains(`"position":0`)
+  tab.store(:local, "shift", saved.replace(`"position":0`, `"position":9`))
+  tab.reload()
+  expect title(tab) == "Which zone is it?"
+  tab.store(:local, "shift", "nonsense")
+  tab.reload()
+  expect title(tab) == "Which street is it?"
+}

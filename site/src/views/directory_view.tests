@@ -1,0 +1,24 @@
+import test_tabs { css, open_tab, wait }
+
+with test_tabs
+
+test "searching the streets lists their stretches and lights their doors" {
+  tab = open_tab("/")
+  tab.click("Streets")
+  expect tab.count(css(".house.lit")) == 380
+  tab.type("Search the streets", "quay")
+  wait(1s)
+  expect tab.texts(css("td"))
+    == ["Quay Side", "1–15 odd", "3", "Heron", "Quay Side", "17–31 odd", "4", "Gull"]
+  expect tab.count(css(".house.lit")) == 16
+}
+
+test "searching the orders lists them and draws each move" {
+  tab = open_tab("/")
+  tab.click("Forwarding")
+  expect tab.count(css(".move")) == 9
+  tab.type("Search the orders", "ashby")
+  wait(1s)
+  expect tab.texts(css("td")) == ["Tom Ashby", "21 Quay Side", "12 Hill Lane", "1 March", "14 June"]
+  expect tab.count(css(".move")) == 1
+}

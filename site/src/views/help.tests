@@ -1,0 +1,23 @@
+import test_tabs { css, open_tab }
+import ../clerk { counts, sort_up_to }
+
+with test_tabs
+
+test "the help lists the keys that work now" {
+  tab = open_tab("/")
+  tab.click("How it works")
+  expect tab.texts(css("dl.shortcuts dt"))
+    == ["Hill Lane", "Mill Lane", "Can't tell", "Return to sender"]
+}
+
+test "starting again asks first" {
+  tab = open_tab("/")
+  sort_up_to(tab, 3)
+  tab.click("How it works")
+  tab.click("Start again from bag 1")
+  tab.click("Cancel")
+  expect counts(tab) == "9 1 0 1 0 0 0"
+  tab.click("Start again from bag 1")
+  tab.click("Start again")
+  expect counts(tab) == "11 0 0 0 0 0 0" and tab.count(css("dialog")) == 0
+}

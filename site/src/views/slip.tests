@@ -1,0 +1,74 @@
+import test_tabs { css, open_tab }
+import ../clerk { choices, explanation, press_each, sort_up_to, title }
+
+with test_tabs
+
+test "the first letter is settled by one key" {
+  tab = open_tab("/")
+  expect tab.texts(css("samp")) == ["Edith Crane · 1? ??ll Lane · Tidewell ? · 04 Jun"]
+  expect title(tab) == "Which street is it?"
+  expect explanation(tab) == "20 addresses are possible, on 2 routes. This one answer settles it."
+  expect choices(tab) == ["Hill Lane", "Mill Lane"]
+  expect tab.texts(css(".choice .route-badge")) == ["Lark", "Wren"]
+  tab.press("b")
+  expect title(tab) == "That settles it: Wren"
+  expect explanation(tab)
+    == "All 10 possible addresses are on this route, so its carrier can find the door."
+  expect tab.is_focused("Next letter")
+}
+
+test "the mouse does all that the keys do" {
+  tab = open_tab("/")
+  tab.click("Can't tell")
+  expect title(tab) == "Which zone is it?"
+  tab.click("Return to sender")
+  expect title(tab) == "Returned to sender"
+  tab.click("Undo")
+  tab.click(css(".choice", showing: "Zone 1"))
+  tab.click("Next letter")
+  expect title(tab) == "Routed without asking: Robin"
+}
+
+test "a double click answers only one question" {
+  tab = open_tab("/")
+  sort_up_to(tab, 12)
+  tab.double_click(css(".choice", showing: "Mill Lane"))
+  expect title(tab) == "Who is it for?"
+}
+
+test "a letter for someone who has moved gets a forwarding label" {
+  tab = open_tab("/")
+  sort_up_to(tab, 4)
+  expect title(tab) == "Routed without asking: Gull"
+  expect tab.texts(css(".forwarding-label")) == ["Forward to 9 Rope Walk"]
+  expect explanation(tab)
+    == "It's forwarded from 7 Pear Row to 9 Rope Walk. Ida Pell has an order from 1 May to 31 August."
+}
+
+test "a letter for her brother doesn't" {
+  tab = open_tab("/")
+  sort_up_to(tab, 9)
+  expect title(tab) == "Routed without asking: Wren" and tab.count(css(".forwarding-label")) == 0
+  expect explanation(tab)
+    == "It goes to 7 Pear Row. Mail for this door is forwarded only for Ida Pell (1 May to 31 August)."
+}
+
+test "the postmark decides whether an order still applies" {
+  tab = open_tab("/")
+  sort_up_to(tab, 6)
+  expect choices(tab) == ["10–14 June", "15–19 June"]
+  tab.press("a")
+  expect tab.texts(css(".forwarding-label")) == ["Forward to 12 Hill Lane"]
+  press_each(tab, "u b")
+  expect title(tab) == "That settles it: Gull" and tab.count(css(".forwarding-label")) == 0
+}
+
+test "an address that contradicts itself gets offers, and one that doesn't exist gets none" {
+  tab = open_tab("/")
+  sort_up_to(tab, 5)
+  expect choices(tab) == ["6 Mill Lane", "6 Mill Road"]
+  press_each(tab, "b")
+  expect explanation(tab) == "It goes to 6 Mill Road, assuming that the street is miswritten."
+  press_each(tab, "enter b enter")
+  expect choices(tab).is_empty() and explanation(tab) == "Quay Side has only the numbers 1–31 odd."
+}

@@ -1,0 +1,26 @@
+import test_tabs { css, open_tab }
+import ../clerk { sort_up_to }
+
+with test_tabs
+
+test "the map lights the candidates, and pins each answer" {
+  tab = open_tab("/")
+  sort_up_to(tab, 3)
+  expect tab.texts(css(".house.lit")) == ["14", "24", "34", "44", "54", "64"]
+  expect tab.count(css(".house.lit[data-address$='High Street']")) == 6
+  expect tab.texts(css(".pin[data-address='34 High Street']")) == ["B"]
+  expect tab.texts(css(".pin")) == ["A", "B", "C"]
+  expect tab.texts(css(".map-frame figcaption > span"))
+    == ["Wren 14 High Street", "Lark 54 or 64 High Street", "Robin 24, 34 or 44 High Street"]
+  tab.press("b")
+  expect tab.texts(css(".house.lit.tray-robin")) == ["24", "34", "44"]
+  expect tab.count(css(".house.lit")) == 3 and tab.count(css(".pin")) == 0
+}
+
+test "the map shows a forwarded letter going to its new door" {
+  tab = open_tab("/")
+  sort_up_to(tab, 4)
+  expect tab.attribute(css(".house.lit"), "data-address") == "9 Rope Walk"
+  expect tab.attribute(css(".pin"), "data-address") == "9 Rope Walk"
+  expect tab.count(css(".move")) == 1
+}
