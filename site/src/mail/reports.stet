@@ -1,4 +1,5 @@
 // What the carriers found when they took the trays out.
+import ./letters { Letter }
 import ./shifts { Case }
 
 pub table Outcome | title: Str {
@@ -32,4 +33,17 @@ pub fn tally(cases: [Case]) -> Tally {
     forwarded: cases.count(case => case.inquiry.delivery()?.order is not none),
     replies: cases.sum(case => case.inquiry.replies.size),
   }
+}
+
+test "a letter that belongs nowhere has gone astray if it's in a route's tray" {
+  letter = Letter {
+    name: "Kit",
+    number: "33",
+    street: "Mill Lane",
+    zone: "1",
+    day: "1",
+    home: :nowhere,
+  }
+
+  expect outcome_of(Case(letter)) == :astray
 }

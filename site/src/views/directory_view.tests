@@ -6,6 +6,7 @@ test "searching the streets lists their stretches and lights their doors" {
   tab = open_tab("/")
   tab.click("Streets")
   expect tab.count(css(".house.lit")) == 380
+  expect tab.texts(css("figcaption > span"))[0] == "Wren 86 doors in 5 streets"
   tab.type("Search the streets", "quay")
   wait(1s)
   expect tab.texts(css("td"))

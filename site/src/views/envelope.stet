@@ -38,7 +38,7 @@ fn describe(letter: Letter) -> Text {
 }
 
 view Writing(line: Line, ringed: Field?) {
-  <g transform="translate({line.x} {line.y}) scale({line.scale})">
+  <g data-field={line.field?.name} transform="translate({line.x} {line.y}) scale({line.scale})">
     <g transform="skewX({line.slant})">
       <g class="stain" filter="url(#stain)">
         for i, stroke in line.strokes key i {
@@ -72,7 +72,7 @@ view Character(stroke: Stroke) {
   <g transform="translate({stroke.x} {stroke.y}) rotate({stroke.tilt})">
     match stroke.wear {
       :clear => <Shape stroke={stroke}/>
-      :smeared => <g filter="url(#smear)">
+      :smeared => <g class="smear" filter="url(#smear)">
         <rect class="bounds" x="-6" y="-20" width="28" height="30"/><Shape stroke={stroke}/>
       </g>
       :blotted => <g class="blot" filter="url(#blot)">

@@ -9,6 +9,7 @@ test "the report adds up a perfect bag" {
   expect tab.texts(css(".summary h2")) == ["12 of 12 went to the right place"]
   expect tab.texts(css(".summary dd")) == ["4", "3", "10"]
   expect tab.count(css(".mistake")) == 0
+  expect tab.is_visible("Every carrier is home in time for tea.")
 }
 
 test "the report shows each mistake, and where the letter belonged" {

@@ -24,3 +24,13 @@ test "the map shows a forwarded letter going to its new door" {
   expect tab.attribute(css(".pin"), "data-address") == "9 Rope Walk"
   expect tab.count(css(".move")) == 1
 }
+
+test "an answer that would forward the letter is pinned at the new door, and the old one is circled" {
+  tab = open_tab("/")
+  sort_up_to(tab, 6)
+  expect tab.texts(css(".pin[data-address='12 Hill Lane']")) == ["A"]
+  expect tab.texts(css(".pin[data-address='21 Quay Side']")) == ["B"]
+  (x, y) = (tab.attribute(css(".move circle"), "cx"), tab.attribute(css(".move circle"), "cy"))
+  old_door = tab.attribute(css(".house[data-address='21 Quay Side']"), "transform")
+  expect old_door == "translate({x else ""} {y else ""})"
+}

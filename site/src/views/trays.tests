@@ -14,6 +14,7 @@ test "each letter moves from the bag to one tray, and undo takes it out again" {
   expect counts(tab) == "11 0 0 0 0 0 0"
   sort_up_to(tab, 13)
   expect counts(tab) == "0 2 1 2 2 4 1"
+  expect tab.count(css(".tray-gull .pile i")) == 4 and tab.count(css(".bag .pile i")) == 0
 }
 
 test "a tray opens to show its letters, and keys don't reach the desk meanwhile" {
