@@ -34,7 +34,7 @@ h2, h3 { font-family: var(--font-heading) }
   display: flex;
   flex-direction: column;
   gap: .8rem;
-  max-width: 88rem;
+  max-width: clamp(88rem, 170dvh, 112rem);
   min-height: 100dvh;
   margin: 0 auto;
   padding: 1.1rem clamp(.75rem, 2vw, 1.75rem) .9rem;

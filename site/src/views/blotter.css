@@ -10,7 +10,7 @@
 
 .letter {
   position: relative;
-  max-width: clamp(24rem, 56vh, 36rem);
+  max-width: clamp(24rem, 56vh, 42rem);
   margin: 0 auto;
   rotate: -1deg;
   animation: arrive .35s cubic-bezier(.2, .8, .3, 1);

@@ -15,6 +15,12 @@ dl div { display: flex; align-items: baseline; justify-content: space-between; p
 dt { font-size: 1rem }
 dd { margin: 0; font: 700 1.5rem var(--font-heading) }
 
+.fan { display: flex; flex: 1; align-items: center; justify-content: center; padding-bottom: 1rem }
+.fan div { width: 40%; margin-inline: -5% }
+.fan div:first-child { rotate: -8deg }
+.fan div:nth-child(2) { z-index: 1; translate: 0 -.5rem }
+.fan div:last-child { rotate: 7deg }
+
 .summary > footer { display: flex; flex-wrap: wrap; gap: .5rem; justify-content: space-between; margin-top: auto }
 .mistake { color: var(--primary-text); font-weight: 700 }
 

@@ -2,6 +2,7 @@
 import fields
 import extra/data_table
 import widgets/shortcuts { KeyCaps }
+import ./envelope { Envelope }
 import ../desk
 import ../mail/reports { Outcome, Tally, outcome_of, tally }
 import ../mail/shifts { Case }
@@ -48,6 +49,11 @@ pub view Report(cases: [Case]) {
         <div><dt>"Forwarded"</dt><dd>"{@totals.forwarded}"</dd></div>
         <div><dt>"Answers from you"</dt><dd>"{@totals.replies}"</dd></div>
       </dl>
+      <div class="fan" aria-hidden="true">
+        for i, case in cases[..min(cases.size, 3)] key i {
+          <div><Envelope letter={case.letter}/></div>
+        }
+      </div>
       <footer>
         <button class="primary" aria-label="Open the next bag" on.click={desk.open_next_bag()}>
           "Open the next bag" <KeyCaps keys="n"/>

@@ -24,6 +24,11 @@ h2 { margin: 0; font-size: 1.4rem }
   white-space: normal;
 }
 
+/* A long list is set more tightly, so that it stays on the screen. */
+.choices.many { grid-template-columns: repeat(auto-fit, minmax(11.5rem, 1fr)); gap: .3rem }
+.many .choice { gap: .4rem; min-height: 0; padding: .2rem .35rem }
+.many .label strong { font-size: .875rem }
+
 .choice:hover { border-color: var(--primary) }
 
 .choice > kbd {

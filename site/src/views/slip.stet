@@ -16,7 +16,7 @@ pub view Slip(inquiry: Inquiry) {
       <p>{@prompt.lines.join(" ")}</p>
     </div>
     if not @prompt.choices.is_empty() {
-      <div class="choices">
+      <div class="choices" class.many={@prompt.choices.size > 6}>
         for position, choice in @prompt.choices key position {
           <ChoiceButton choice={choice} position={position}/>
         }

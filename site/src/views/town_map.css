@@ -19,7 +19,7 @@ figcaption {
   flex: 1;
   flex-wrap: wrap;
   gap: .3rem 1.1rem;
-  align-content: center;
+  align-content: start;
   margin: 0;
   padding: .6rem .9rem;
   border-top: 1px solid var(--border);
