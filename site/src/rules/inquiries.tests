@@ -17,6 +17,12 @@ test "candidates that share a route need no question" {
   expect inquiry.tray() == Tray.route(:wren) and inquiry.delivery() is none
 }
 
+test "a number with a zero in front isn't taken for its neighbors, which are on another route" {
+  expect after(scan("018", "High Street", "1"), []).tray() == Tray.route(:robin)
+  expect suggested(after(scan("07", "Pear Row", "1", name: "Ida Pell"), [])) == ["9 Rope Walk"]
+  expect after(scan("+18", "High Street", "1"), []).stage is :offering([])
+}
+
 test "one answer settles a letter that could be on two routes" {
   reading = scan("14", "?ill Lane", "")
   expect after(reading, []).tray() is none

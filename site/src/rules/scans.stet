@@ -22,13 +22,18 @@ pub fn Scan.reading(self, field: Field) -> Str {
 // How a door agrees with a scan: exactly, or but for one mistake. The likelier ones come first.
 pub type Fit = exact | wrong_zone | wrong_street | swapped_digits | one_off
 
+// A house number may be written with zeros in front, as in 07.
+pub fn Scan.fits_number(self, number: Int) -> Bool {
+  fits(@number, number.zero_pad(if @number.starts_with("0") { @number.size } else { 1 }))
+}
+
 pub fn Scan.fits_exactly(self, door: Door) -> Bool {
-  fits(@number, "{door.number}") and fits(@street, door.street) and fits(@zone, "{door.zone}")
+  @fits_number(door.number) and fits(@street, door.street) and fits(@zone, "{door.zone}")
 }
 
 // This is none if it would take more than one mistake to explain the door.
 pub fn Scan.fit(self, door: Door) -> Fit? {
-  match (fits(@number, "{door.number}"), fits(@street, door.street), fits(@zone, "{door.zone}")) {
+  match (@fits_number(door.number), fits(@street, door.street), fits(@zone, "{door.zone}")) {
     (true, true, true) => :exact
     (true, true, false) => :wrong_zone
     (true, false, true) if resembles(@street, door.street) => :wrong_street
@@ -42,7 +47,7 @@ fn number_slip(reading: Str, door: Door) -> Fit? {
     return :swapped_digits
   }
 
-  written = try reading.to_int()
+  written = try reading.parse_digits(10)
   if written == door.number - 1 or written == door.number + 1 { :one_off } else { none }
 }
 

@@ -19,6 +19,16 @@ test "two mistakes, or a wild one, rule a door out" {
   expect scan("14", "Pear Row", "1").fit(door) is none
 }
 
+test "zeros in front of a number make no difference, and a sign makes it no number" {
+  door = town.door(14, "Mill Lane")
+  expect scan("014", "Mill Lane", "1").fit(door) == Fit.exact
+  expect scan("00?4", "Mill Lane", "1").fit(door) == Fit.exact
+  expect scan("015", "Mill Lane", "1").fit(door) == Fit.one_off
+  expect scan("0?", "Mill Lane", "1").fit(door) is none
+  expect scan("0", "Mill Lane", "1").fit(door) is none
+  expect scan("+15", "Mill Lane", "1").fit(door) is none
+}
+
 fn days_for(reading: Str) -> List<Int> {
   scan("", "", "", day: reading).days().map(date => Int(date.day))
 }

@@ -136,7 +136,7 @@ fn why_nowhere(inquiry: Inquiry) -> Text {
   scan = inquiry.scan
   doors = inquiry.directory.doors().filter(door => fits(scan.street, door.street))
   first = doors.first() else return "The directory has no street that fits this address."
-  if is_smudged(scan.street) or doors.any(door => fits(scan.number, "{door.number}")) {
+  if is_smudged(scan.street) or doors.any(door => scan.fits_number(door.number)) {
     return "No door in the directory is within one mistake of this address."
   }
 
