@@ -61,7 +61,14 @@ fn Stretch.overlaps(self, other: Stretch) -> Bool {
 // One person's mail is sent on from one door to another. Both of the days are included.
 pub data Order { person: Text, from: Door, to: Door, first_day: Date, last_day: Date }
 
-pub fn Order.is_for(self, person: Str) -> Bool { @person.lower_ascii() == person.lower_ascii() }
+pub fn Order.is_for(self, person: Str) -> Bool {
+  // The whole name has to match, and only its capitals may differ.
+  claim result
+    == (@person.size == person.size
+      and every i in 0..person.size { @person[i].lower_ascii() == person[i].lower_ascii() })
+
+  @person.lower_ascii() == person.lower_ascii()
+}
 
 pub fn Order.covers(self, day: Date) -> Bool { @first_day <= day <= @last_day }
 
@@ -90,6 +97,8 @@ pub type Directory { pub readonly stretches: List<Stretch>, pub readonly orders:
   }
 
 pub fn Directory.new(take stretches: List<Stretch>, take orders: List<Order>) -> Directory {
+  claim if succeeds { result.stretches == stretches and result.orders == orders }
+
   if stretches.any(a => stretches.any(b => a != b and a.overlaps(b))) {
     fail Flaw.overlapping_stretches
   }
@@ -103,6 +112,12 @@ pub fn Directory.new(take stretches: List<Stretch>, take orders: List<Order>) ->
 }
 
 pub fn Directory.has(self, door: Door) -> Bool { is_listed(@stretches, door) }
+
+// An address has one zone and one carrier, so it makes sense to speak of its right tray.
+pub proof fn an_address_is_one_door(directory: Directory, a: Door, b: Door) {
+  require directory.has(a) and directory.has(b) and a.number == b.number and a.street == b.street
+  claim a == b
+}
 
 pub fn Directory.doors(self) -> List<Door> {
   claim every door: Door { result.has(door) == @has(door) }

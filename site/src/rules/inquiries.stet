@@ -176,6 +176,7 @@ spec fn is_real(directory: Directory, door: Door) -> Bool {
     stretch.street == door.street
       and stretch.first <= door.number <= stretch.last
       and (stretch.side == :odd) == (door.number % 2 == 1)
+      and stretch.zone == door.zone
       and stretch.route == door.route
   }
 }

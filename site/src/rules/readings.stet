@@ -10,6 +10,12 @@ pub fn is_smudged(reading: Str) -> Bool { reading.is_empty() or reading.has(gap)
 
 // Whether `text` agrees with all that's legible in the reading. Capitals make no difference.
 pub fn fits(reading: Str, text: Str) -> Bool {
+  claim result
+    == (reading.is_empty()
+      or (reading.size == text.size and every i in 0..reading.size {
+        reading[i] == '?' or reading[i].lower_ascii() == text[i].lower_ascii()
+      }))
+
   (seen, meant) = (reading.lower_ascii(), text.lower_ascii())
   if is_smudged(reading) { seen.is_empty() or fills_gaps(seen, meant) } else { seen == meant }
 }
