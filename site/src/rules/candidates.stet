@@ -10,6 +10,8 @@ pub type Addressee = named(Text) | someone_else
 // The letter is for one of these names, at one of these doors, and was posted on one of these days.
 pub data Possible { doors: List<Door>, names: List<Addressee>, days: List<Date> }
 
+pub spec fn Possible.size(self) -> Int { @doors.size + @names.size + @days.size }
+
 pub spec fn Possible.is_within(self, wider: Possible) -> Bool {
   every door in @doors { wider.doors.has(door) }
     and every name in @names { wider.names.has(name) }

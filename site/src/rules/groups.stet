@@ -11,8 +11,23 @@ pub fn grouped<T: Copy + Equal, K: Copy + Equal>(
     any group in result { group.has(item) }
   }
 
+  // The items of a group have one key, and no other group has that key.
+  claim every group in result {
+    every item in group { key_of(item) == key_of(group[0]) }
+  }
+
+  claim result.all_distinct(group => key_of(group[0]))
+  claim every group in result { result.size == 1 or group.size < items.size }
+
   var keys = List<K>(), groups = List<List<T>>()
-  for item in items {
+  for at, item in items {
+    invariant keys.size == groups.size and keys.all_distinct(key => key)
+    invariant every i, group in groups {
+      not group.is_empty() and every member in group { key_of(member) == keys[i] }
+    }
+
+    invariant groups.size <= at and every group in groups { group.size + groups.size <= at + 1 }
+
     key = key_of(item)
     if keys.find(key) is some(position) {
       groups[position].push(item)

@@ -34,16 +34,54 @@ pub fn best_question(directory: Directory, possible: Possible, fields: [Field]) 
   questions.min_by(it => (it.worst_case(directory), it.unsettled(directory), it.answers.size))
 }
 
-// The answers bring in nothing new, and whatever the truth is, one of them is true.
+// There's a key for each answer, and each rules something out. Whatever the truth is, one answer
+// is true, and the field that's asked about is enough to tell which.
 pub spec fn Question.divides(self, possible: Possible) -> Bool {
-  every answer in @answers { answer.is_within(possible) } and every door in possible.doors {
-    every name in possible.names {
-      every day in possible.days {
-        any answer in @answers {
-          answer.doors.has(door) and answer.names.has(name) and answer.days.has(day)
+  2 <= @answers.size <= max_answers
+    and is_partition(@answers, possible, @field)
+    and every answer in @answers { answer.size() < possible.size() }
+}
+
+pub spec fn is_partition(parts: [Possible], whole: Possible, field: Field) -> Bool {
+  every part in parts { is_part(part, whole, field) }
+    and every i in 0..parts.size {
+      every j in 0..parts.size { i == j or not have_in_common(parts[i], parts[j], field) }
+    }
+    and every door in whole.doors {
+      every name in whole.names {
+        every day in whole.days {
+          any part in parts {
+            part.doors.has(door) and part.names.has(name) and part.days.has(day)
+          }
         }
       }
     }
+}
+
+// A part has some of the values of one field, and brings in nothing new. It leaves the rest alone.
+pub spec fn is_part(part: Possible, whole: Possible, field: Field) -> Bool {
+  part.is_within(whole) and match field {
+    :street | :number | :zone =>
+      not part.doors.is_empty() and part.names == whole.names and part.days == whole.days
+    :name => not part.names.is_empty() and part.doors == whole.doors and part.days == whole.days
+    :day => not part.days.is_empty() and part.doors == whole.doors and part.names == whole.names
+  }
+}
+
+// Whether some value of this field is in both.
+pub spec fn have_in_common(one: Possible, other: Possible, field: Field) -> Bool {
+  match field {
+    :street => any a in one.doors {
+      any b in other.doors { a.street == b.street }
+    }
+    :number => any a in one.doors {
+      any b in other.doors { a.number == b.number }
+    }
+    :zone => any a in one.doors {
+      any b in other.doors { a.zone == b.zone }
+    }
+    :name => any name in one.names { other.names.has(name) }
+    :day => any day in one.days { other.days.has(day) }
   }
 }
 
@@ -51,43 +89,100 @@ pub spec fn Question.divides(self, possible: Possible) -> Bool {
 pub fn question_about(directory: Directory, possible: Possible, field: Field) -> Question? {
   claim if result is some(question) { question.field == field and question.divides(possible) }
 
-  answers = match field {
-    :street =>
-      grouped(possible.doors, door => door.street).map(doors => Possible { ..possible, doors })
+  answers = answers_about(directory, possible, field)
+  if 2 <= answers.size <= max_answers { Question { field, answers } } else { none }
+}
+
+fn answers_about(directory: Directory, possible: Possible, field: Field) -> List<Possible> {
+  claim is_partition(result, possible, field)
+  claim every answer in result { result.size == 1 or answer.size() < possible.size() }
+
+  match field {
+    :street => by_street(possible)
     :zone => by_zone(possible)
     :number => by_number(directory, possible)
     :name => by_name(directory, possible)
     :day => by_day(directory, possible)
   }
+}
 
-  if 2 <= answers.size <= max_answers { Question { field, answers } } else { none }
+fn by_street(possible: Possible) -> List<Possible> {
+  claim is_partition(result, possible, :street)
+  claim every answer in result { result.size == 1 or answer.size() < possible.size() }
+
+  grouped(possible.doors, door => door.street).map(doors => Possible { ..possible, doors })
 }
 
 fn by_zone(possible: Possible) -> List<Possible> {
+  claim is_partition(result, possible, :zone)
+  claim every answer in result { result.size == 1 or answer.size() < possible.size() }
+
   in_order = possible.doors.sorted_by(door => door.zone)
   grouped(in_order, door => door.zone).map(doors => Possible { ..possible, doors })
 }
 
 // The clerk needn't tell apart two numbers that lead to the same routes.
 fn by_number(directory: Directory, possible: Possible) -> List<Possible> {
+  claim is_partition(result, possible, :number)
+  claim every answer in result { result.size == 1 or answer.size() < possible.size() }
+
   numbers = Set.of(possible.doors.map(door => door.number)).keys().sorted()
   alike =
     grouped(numbers, number => routes_of(with_numbers(possible, [number]).candidates(directory)))
+  prove every number in numbers {
+    any door in possible.doors { door.number == number }
+  }
+
+  prove every door in possible.doors { numbers.has(door.number) }
+  prove every group in alike {
+    any door in possible.doors { door.number == group[0] }
+  }
+
+  prove every door in possible.doors {
+    any group in alike { group.has(door.number) }
+  }
+
+  prove every i in 0..alike.size {
+    every j in 0..alike.size {
+      every number in alike[i] { i == j or not alike[j].has(number) }
+    }
+  }
+
+  prove every i in 0..alike.size {
+    if alike.size > 1 {
+      any door in possible.doors {
+        door.number == alike[if i == 0 { 1 } else { 0 }][0] and not alike[i].has(door.number)
+      }
+    }
+  }
+
   alike.map(group => with_numbers(possible, group))
 }
 
 fn with_numbers(possible: Possible, numbers: [HouseNumber]) -> Possible {
+  claim result.names == possible.names and result.days == possible.days
+  claim every door in result.doors { possible.doors.has(door) and numbers.has(door.number) }
+  claim every door in possible.doors {
+    if numbers.has(door.number) { result.doors.has(door) } else { result.size() < possible.size() }
+  }
+
   Possible { ..possible, doors: possible.doors.filter(door => numbers.has(door.number)) }
 }
 
 // Nor need they tell apart two names, or two days, that the forwarding orders treat alike.
 fn by_name(directory: Directory, possible: Possible) -> List<Possible> {
+  claim is_partition(result, possible, :name)
+  claim every answer in result { result.size == 1 or answer.size() < possible.size() }
+
   alike =
     grouped(possible.names, name => Possible { ..possible, names: [name] }.candidates(directory))
   alike.map(names => Possible { ..possible, names })
 }
 
 fn by_day(directory: Directory, possible: Possible) -> List<Possible> {
+  claim is_partition(result, possible, :day)
+  claim every answer in result { result.size == 1 or answer.size() < possible.size() }
+
   alike = grouped(possible.days, day => Possible { ..possible, days: [day] }.candidates(directory))
   alike.map(days => Possible { ..possible, days })
 }
