@@ -37,6 +37,19 @@ pub type Inquiry {
     @possible == possible_for(@directory, @scan)
       and @stage is :asking(_) | :offering(_) | :routed(_)
   }
+  // A field that the clerk has given up on isn't asked for again.
+  claim if @stage is :asking(question) { not @unreadable.has(question.field) }
+  // The questions come to an end. Each reply uses up a possibility or a field, or is the last.
+  claim @replies.size + most_replies(@stage, @possible, @unreadable)
+    <= possible_for(@directory, @scan).size() + Field.all.size + 1
+
+spec fn most_replies(stage: Stage, possible: Possible, unreadable: [Field]) -> Int {
+  match stage {
+    :asking(_) => possible.size() + Field.all.count(field => not unreadable.has(field)) + 1
+    :offering(_) => 1
+    else => 0
+  }
+}
 
 spec fn is_justified(stage: Stage, directory: Directory, possible: Possible) -> Bool {
   found = possible.candidates(directory)
@@ -69,11 +82,32 @@ pub fn Inquiry.new(take directory: Frozen<Directory>, take scan: Scan) -> Inquir
   Inquiry { directory, scan, possible, stage }
 }
 
+spec fn suits(reply: Reply, stage: Stage) -> Bool {
+  match stage {
+    :asking(question) => if reply is :choose(position) {
+      position < question.answers.size
+    } else {
+      true
+    }
+    :offering(offers) =>
+      reply is :send_back or (reply is :choose(position) and position < offers.size)
+    else => false
+  }
+}
+
 // A reply that doesn't suit the stage changes nothing.
 pub fn Inquiry.reply(edit self, reply: Reply) {
   claim @scan == old @scan and @directory == old @directory
   claim @possible.is_within(old @possible)
   claim if old @tray() is not none { identical(self, old self) }
+  claim if suits(reply, old @stage) {
+    @replies == old @replies + [reply]
+      and most_replies(@stage, @possible, @unreadable)
+        < old most_replies(@stage, @possible, @unreadable)
+  } else {
+    identical(self, old self)
+  }
+
   claim if reply is :choose(position) and old @stage is :asking(question) {
     if position < question.answers.size { @possible == question.answers[position] }
   }
@@ -99,6 +133,7 @@ pub fn Inquiry.reply(edit self, reply: Reply) {
 fn next_stage(directory: Directory, scan: Scan, possible: Possible, unreadable: [Field]) -> Stage {
   claim is_justified(result, directory, possible)
   claim result is :asking(_) | :offering(_) | :routed(_)
+  claim if result is :asking(question) { not unreadable.has(question.field) }
   claim (result is :routed(_)) == (routes_of(possible.candidates(directory)).size == 1)
 
   // No smudge that the clerk hasn't given up on would leave fewer routes in doubt.
