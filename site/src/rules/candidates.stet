@@ -7,10 +7,21 @@ import ./scans { Scan }
 // Names matter only for forwarding, so everyone who has no order counts as one.
 pub type Addressee = named(Text) | someone_else
 
+pub spec fn Addressee.stands_for(self, directory: Directory, person: Str) -> Bool {
+  match self {
+    :named(name) => name.lower_ascii() == person.lower_ascii()
+    :someone_else => every order in directory.orders { not order.is_for(person) }
+  }
+}
+
 // The letter is for one of these names, at one of these doors, and was posted on one of these days.
 pub data Possible { doors: List<Door>, names: List<Addressee>, days: List<Date> }
 
 pub spec fn Possible.size(self) -> Int { @doors.size + @names.size + @days.size }
+
+pub spec fn Possible.has_person(self, directory: Directory, person: Str) -> Bool {
+  any name in @names { name.stands_for(directory, person) }
+}
 
 pub spec fn Possible.is_within(self, wider: Possible) -> Bool {
   every door in @doors { wider.doors.has(door) }
@@ -36,7 +47,15 @@ pub fn possible_for(directory: Directory, scan: Scan) -> Possible {
 }
 
 // The sender is only suspected of a mistake if no door agrees with all that they wrote.
+pub spec fn may_be_meant(directory: Directory, scan: Scan, door: Door) -> Bool {
+  directory.has(door)
+    and (scan.fits_exactly(door)
+      or (scan.fit(door) is not none
+        and every other: Door { not (directory.has(other) and scan.fits_exactly(other)) }))
+}
+
 fn doors_for(directory: Directory, scan: Scan) -> List<Door> {
+  claim every door: Door { result.has(door) == may_be_meant(directory, scan, door) }
   claim every door in result { directory.has(door) }
   claim every door: Door {
     if directory.has(door) and scan.fits_exactly(door) { result.has(door) }
@@ -48,6 +67,16 @@ fn doors_for(directory: Directory, scan: Scan) -> List<Door> {
 }
 
 fn names_for(directory: Directory, scan: Scan) -> List<Addressee> {
+  claim every name in result {
+    if name is :named(person) { fits(scan.name, person) }
+  }
+
+  claim every person: Text {
+    if fits(scan.name, person) {
+      any name in result { name.stands_for(directory, person) }
+    }
+  }
+
   if not is_smudged(scan.name) { return [:named(scan.name)] }
   movers = directory.orders.filter(order => fits(scan.name, order.person))
   movers.map(order => Addressee.named(order.person)) + [:someone_else]
@@ -97,6 +126,22 @@ pub fn Possible.candidates(self, directory: Directory) -> List<Candidate> {
     }
   }
 
+  // It stays only if there's a name and a day for which no order would send it on.
+  claim every candidate in result {
+    if candidate.order is none {
+      any name in @names {
+        any day in @days {
+          every order in directory.orders {
+            not (order.from == candidate.door
+              and name is :named(person)
+              and order.is_for(person)
+              and order.first_day <= day <= order.last_day)
+          }
+        }
+      }
+    }
+  }
+
   claim every door in @doors {
     if @may_stay_at(directory, door) { result.has(Candidate { door }) }
   }
@@ -135,12 +180,25 @@ pub proof fn overlooks_nothing(
     .candidates(directory)
     .has(Candidate { door, order: directory.order_for(door, person, day) })
 
-  possible = possible_for(directory, scan)
-  prove possible.doors.has(door) and possible.days.has(day)
+  is_a_candidate(directory, possible_for(directory, scan), door, person, day)
+}
+
+// The same goes for as long as its door, its name and its day are all still possible.
+pub proof fn is_a_candidate(
+  directory: Directory,
+  possible: Possible,
+  door: Door,
+  person: Str,
+  day: Date,
+) {
+  require possible.doors.has(door)
+    and possible.has_person(directory, person)
+    and possible.days.has(day)
+  claim possible.candidates(directory)
+    .has(Candidate { door, order: directory.order_for(door, person, day) })
+
   if directory.order_for(door, person, day) is some(order) {
-    prove fits(scan.name, order.person)
-    name = Addressee.named(if is_smudged(scan.name) { order.person } else { scan.name })
-    prove possible.names.has(name) and name.has_order(order)
+    prove possible.may_follow(order)
   } else {
     prove possible.may_stay_at(directory, door)
   }

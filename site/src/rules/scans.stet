@@ -56,9 +56,20 @@ pub fn Scan.fits_day(self, day: Date) -> Bool {
   fits(@day, "{day.day}") or fits(@day, Int(day.day).zero_pad(2))
 }
 
-// The days on which the letter may have been posted. A postmark that fits no day of its month says
-// nothing, so then it may be any of them.
+pub spec fn Scan.is_in_month(self, day: Date) -> Bool {
+  day.year == @month.year and day.month == @month.month
+}
+
+// A postmark that fits no day of its month says nothing, so then it may be any of them.
+pub spec fn Scan.may_be_dated(self, day: Date) -> Bool {
+  @is_in_month(day)
+    and (@fits_day(day) or every other: Date { not (@is_in_month(other) and @fits_day(other)) })
+}
+
+// The days on which the letter may have been posted.
 pub fn Scan.days(self) -> List<Date> {
+  claim every day: Date { result.has(day) == @may_be_dated(day) }
+
   month = @days_of_month()
   fitting = month.filter(day => @fits_day(day))
   if fitting.is_empty() { month } else { fitting }
