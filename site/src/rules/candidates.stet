@@ -67,6 +67,7 @@ fn doors_for(directory: Directory, scan: Scan) -> List<Door> {
 }
 
 fn names_for(directory: Directory, scan: Scan) -> List<Addressee> {
+  claim not result.is_empty()
   claim every name in result {
     if name is :named(person) { fits(scan.name, person) }
   }
@@ -149,6 +150,9 @@ pub fn Possible.candidates(self, directory: Directory) -> List<Candidate> {
   claim every order in directory.orders {
     if @may_follow(order) { result.has(Candidate { door: order.from, order }) }
   }
+
+  // If following an order is all that's left, then no name or day escapes it.
+  claim if result is [only] and only.order is some(order) { @is_sure_of(order) }
 
   staying = @doors.filter(door => @may_stay_at(directory, door))
   moving = directory.orders.filter(order => @may_follow(order))

@@ -1,11 +1,12 @@
 // One letter's way from the machine's scan to a tray. The claims on Inquiry hold for every letter
 // on the page, whatever the clerk presses.
 import time { Date }
-import ./addresses { Directory, Door, Route, side_of }
-import ./candidates { Candidate, Possible, overlooks_nothing, possible_for, routes_of }
+import ./addresses { Directory, Door, Route }
+import ./candidates { Candidate, Possible, may_be_meant, possible_for, routes_of }
 import ./questions { Question, best_question, question_about }
 import ./readings { fits, gap }
 import ./scans { Field, Scan }
+import ./truths { Answer, keeps_the_door }
 
 pub const max_offers = 6
 
@@ -29,7 +30,29 @@ pub type Inquiry {
   pub readonly stage: Stage,
   pub readonly replies: List<Reply> = [],
   pub readonly unreadable: List<Field> = [],
+  // The page doesn't need these, but they let a claim say that the clerk answered truly.
+  pub readonly answers: List<Answer> = [],
 }
+  // Only the clerk's answers rule anything out.
+  claim every door: Door {
+    if may_be_meant(@directory, @scan, door)
+        and every answer in @answers { answer.allows_door(door) } {
+      @possible.doors.has(door)
+    }
+  }
+  claim every person: Text {
+    if fits(@scan.name, person)
+        and every answer in @answers { answer.allows_person(@directory, person) } {
+      @possible.has_person(@directory, person)
+    }
+  }
+  claim every day: Date {
+    if @scan.may_be_dated(day) and every answer in @answers { answer.allows_day(day) } {
+      @possible.days.has(day)
+    }
+  }
+  claim @answers.size <= @replies.size
+  claim not @possible.names.is_empty() and not @possible.days.is_empty()
   claim every door in @possible.doors { @directory.has(door) }
   claim is_justified(@stage, @directory, @possible)
   // Until the clerk replies, no candidate is dropped, and nothing is picked or returned.
@@ -55,9 +78,7 @@ spec fn is_justified(stage: Stage, directory: Directory, possible: Possible) -> 
   found = possible.candidates(directory)
   match stage {
     :asking(question) => question.divides(possible)
-    :offering(offers) => every offer in offers {
-      found.has(offer) and is_deliverable(possible, offer)
-    }
+    :offering(offers) => is_fair_offer(offers, found, possible)
     :routed(route) => not found.is_empty()
       and every candidate in found { candidate.route() == route }
     :picked(candidate) => found.has(candidate) and is_deliverable(possible, candidate)
@@ -65,8 +86,17 @@ spec fn is_justified(stage: Stage, directory: Directory, possible: Possible) -> 
   }
 }
 
+spec fn is_fair_offer(offers: [Candidate], found: [Candidate], possible: Possible) -> Bool {
+  every offer in offers { found.has(offer) and is_deliverable(possible, offer) }
+    and every candidate in found {
+      if is_deliverable(possible, candidate) {
+        any offer in offers { offer.route() == candidate.route() }
+      }
+    }
+}
+
 // A letter isn't forwarded on a guess, not even the clerk's.
-fn is_deliverable(possible: Possible, candidate: Candidate) -> Bool {
+pub fn is_deliverable(possible: Possible, candidate: Candidate) -> Bool {
   if candidate.order is some(order) { possible.is_sure_of(order) } else { true }
 }
 
@@ -108,13 +138,45 @@ pub fn Inquiry.reply(edit self, reply: Reply) {
     identical(self, old self)
   }
 
+  claim @answers
+    == if reply is :choose(position)
+        and old @stage is :asking(question)
+        and position < question.answers.size {
+          old @answers + [Answer { field: question.field, chosen: question.answers[position] }]
+        } else {
+          old @answers
+        }
+
   claim if reply is :choose(position) and old @stage is :asking(question) {
     if position < question.answers.size { @possible == question.answers[position] }
   }
 
+  claim if reply is :choose(position) and old @stage is :offering(offers) {
+    if position < offers.size { @stage == :picked(offers[position]) }
+  }
+
+  claim @unreadable
+    == if reply is :cannot_read and old @stage is :asking(question) {
+      old @unreadable + [question.field]
+    } else {
+      old @unreadable
+    }
+
+  // Only the clerk returns a letter.
+  claim if old @tray() is none { (@stage is :returned) == (reply is :send_back) }
+
   match (copy @stage, reply) {
     (:asking(question), :choose(position)) if position < question.answers.size => {
+      prove every door in @possible.doors {
+        if Answer { field: question.field, chosen: question.answers[position] }.allows_door(door) {
+          question.answers[position].doors.has(door)
+        }
+      } by {
+        keeps_the_door(question, @possible, position, door)
+      }
+
       @possible = question.answers[position]
+      @answers.push(Answer { field: question.field, chosen: @possible })
       @stage = next_stage(@directory, @scan, @possible, @unreadable)
     }
     (:asking(question), :cannot_read) => {
@@ -230,29 +292,9 @@ pub fn Inquiry.delivery(self) -> Candidate? {
       and every day in @possible.days { order.first_day <= day <= order.last_day }
   }
 
+  // A sorted letter that's down to one candidate is never left without its label.
+  claim (result is not none) == (@tray() is not none and @suggestions().size == 1)
+
   [only] = @suggestions() else return none
   if @tray() is not none and is_deliverable(@possible, only) { only } else { none }
-}
-
-// Whatever is under its smudges, a letter that's routed without asking is never in the wrong tray,
-// and never has a forwarding label that's meant for another person or another day.
-pub proof fn never_misroutes(inquiry: Inquiry, door: Door, person: Str, day: Date) {
-  require inquiry.directory.has(door) and inquiry.scan.fits_exactly(door)
-  require fits(inquiry.scan.name, person) and inquiry.scan.fits_day(day)
-  require day.year == inquiry.scan.month.year and day.month == inquiry.scan.month.month
-
-  // Every Inquiry began with this call, so it does return.
-  spec was_opened = possible_for(inquiry.directory, inquiry.scan) returns _
-  claim if was_opened and inquiry.replies.is_empty() and inquiry.tray() is some(tray) {
-    match inquiry.directory.order_for(door, person, day) {
-      some(order) => tray == :route(order.to.route)
-      none => tray == :route(door.route)
-    }
-  }
-
-  claim if was_opened and inquiry.replies.is_empty() and inquiry.delivery() is some(delivery) {
-    delivery.door == door and delivery.order == inquiry.directory.order_for(door, person, day)
-  }
-
-  overlooks_nothing(inquiry.directory, inquiry.scan, door, person, day)
 }

@@ -68,6 +68,7 @@ pub spec fn Scan.may_be_dated(self, day: Date) -> Bool {
 
 // The days on which the letter may have been posted.
 pub fn Scan.days(self) -> List<Date> {
+  claim not result.is_empty()
   claim every day: Date { result.has(day) == @may_be_dated(day) }
 
   month = @days_of_month()
