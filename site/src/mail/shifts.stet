@@ -5,6 +5,8 @@ import ../town/town
 
 pub type Case { pub readonly letter: Letter, pub readonly inquiry: Inquiry }
   claim @inquiry.directory == town.directory
+  // What's decided about a letter comes from its own envelope.
+  claim @inquiry.scan == @letter.scan()
 
 pub fn Case.new(take letter: Letter, replies: [Reply] = []) -> Case {
   claim result.letter == letter

@@ -48,6 +48,8 @@ pub fn possible_for(directory: Directory, scan: Scan) -> Possible {
 
 // The sender is only suspected of a mistake if no door agrees with all that they wrote.
 pub spec fn may_be_meant(directory: Directory, scan: Scan, door: Door) -> Bool {
+  opaque
+
   directory.has(door)
     and (scan.fits_exactly(door)
       or (scan.fit(door) is not none

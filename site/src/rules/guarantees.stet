@@ -1,8 +1,10 @@
 // What the rules come to for a real letter. Each of these is about any Inquiry that there can be,
 // and any door, name and day that might be under the smudges.
 import time { Date }
-import ./addresses { Door }
-import ./candidates { is_a_candidate, overlooks_nothing, possible_for }
+import ./addresses { Directory, Door }
+import ./candidates {
+  Candidate, Possible, is_a_candidate, may_be_meant, overlooks_nothing, possible_for,
+}
 import ./inquiries { Inquiry, Tray, is_deliverable }
 import ./readings { fits }
 import ./truths { Answer, Truth, some_answer_is_true }
@@ -73,7 +75,53 @@ pub proof fn true_answers_lead_home(inquiry: Inquiry, truth: Truth) {
 
   prove truth.is_among(inquiry.directory, inquiry.possible)
   is_a_candidate(inquiry.directory, inquiry.possible, truth.door, truth.person, truth.day)
-  if inquiry.stage is :asking(question) {
-    some_answer_is_true(inquiry.directory, question, inquiry.possible, truth)
+  match inquiry.stage {
+    :asking(question) => some_answer_is_true(inquiry.directory, question, inquiry.possible, truth)
+    :picked(pick) => the_door_decides(inquiry.directory, inquiry.possible, pick, truth)
+    else => {}
+  }
+}
+
+// Of the candidates at the true door, the right one is the only one that can be picked.
+proof fn the_door_decides(directory: Directory, possible: Possible, pick: Candidate, truth: Truth) {
+  require truth.is_among(directory, possible)
+
+  spec right = truth.delivery(directory)
+  claim if possible.candidates(directory) returns found {
+    if found.has(pick)
+        and pick.door == truth.door
+        and is_deliverable(possible, pick)
+        and is_deliverable(possible, right) {
+      pick == right
+    }
+  }
+}
+
+// Not even false answers can get a letter a label that its legible parts contradict. So if its name
+// and postmark are clear, they're the order's name and one of the order's days.
+pub proof fn label_fits_the_envelope(inquiry: Inquiry) {
+  claim if inquiry.delivery() is some(delivery) and delivery.order is some(order) {
+    may_be_meant(inquiry.directory, inquiry.scan, order.from)
+      and fits(inquiry.scan.name, order.person)
+      and any day: Date {
+        inquiry.scan.may_be_dated(day) and order.first_day <= day <= order.last_day
+      }
+  }
+
+  prove inquiry.possible.names.has(inquiry.possible.names[0])
+  prove inquiry.possible.days.has(inquiry.possible.days[0])
+}
+
+// Nobody is sent another person's mail, or mail from outside their order's dates, unless the clerk
+// gave a false name or day. It doesn't matter what else they answered or picked, or whether the
+// address was any door's.
+pub proof fn forwards_only_to_the_named(inquiry: Inquiry, person: Str, day: Date) {
+  require fits(inquiry.scan.name, person) and inquiry.scan.may_be_dated(day)
+  require every answer in inquiry.answers {
+    answer.allows_person(inquiry.directory, person) and answer.allows_day(day)
+  }
+
+  claim if inquiry.delivery() is some(delivery) and delivery.order is some(order) {
+    order.is_for(person) and order.first_day <= day <= order.last_day
   }
 }

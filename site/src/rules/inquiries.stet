@@ -53,7 +53,13 @@ pub type Inquiry {
   }
   claim @answers.size <= @replies.size
   claim not @possible.names.is_empty() and not @possible.days.is_empty()
+  // Whatever the clerk answers, nothing is possible that the envelope rules out.
   claim every door in @possible.doors { @directory.has(door) }
+  claim every door in @possible.doors { may_be_meant(@directory, @scan, door) }
+  claim every name in @possible.names {
+    if name is :named(person) { fits(@scan.name, person) }
+  }
+  claim every day in @possible.days { @scan.may_be_dated(day) }
   claim is_justified(@stage, @directory, @possible)
   // Until the clerk replies, no candidate is dropped, and nothing is picked or returned.
   claim if @replies.is_empty() {
@@ -175,6 +181,8 @@ pub fn Inquiry.reply(edit self, reply: Reply) {
         keeps_the_door(question, @possible, position, door)
       }
 
+      prove every door in question.answers[position].doors { @possible.doors.has(door) }
+      prove every door in question.answers[position].doors { may_be_meant(@directory, @scan, door) }
       @possible = question.answers[position]
       @answers.push(Answer { field: question.field, chosen: @possible })
       @stage = next_stage(@directory, @scan, @possible, @unreadable)
