@@ -70,6 +70,7 @@ fn doors_for(directory: Directory, scan: Scan) -> List<Door> {
 
 fn names_for(directory: Directory, scan: Scan) -> List<Addressee> {
   claim not result.is_empty()
+  claim result.has(:someone_else) == is_smudged(scan.name)
   claim every name in result {
     if name is :named(person) { fits(scan.name, person) }
   }
@@ -85,7 +86,7 @@ fn names_for(directory: Directory, scan: Scan) -> List<Addressee> {
   movers.map(order => Addressee.named(order.person)) + [:someone_else]
 }
 
-fn Addressee.has_order(self, order: Order) -> Bool {
+pub fn Addressee.has_order(self, order: Order) -> Bool {
   self is :named(person) and order.is_for(person)
 }
 
@@ -100,7 +101,7 @@ fn Possible.may_stay_at(self, directory: Directory, door: Door) -> Bool {
   )
 }
 
-fn Possible.may_follow(self, order: Order) -> Bool {
+pub fn Possible.may_follow(self, order: Order) -> Bool {
   @doors.has(order.from)
     and @names.any(name => name.has_order(order))
     and @days.any(day => order.covers(day))
@@ -164,6 +165,7 @@ pub fn Possible.candidates(self, directory: Directory) -> List<Candidate> {
 
 // The routes that these candidates are on, in the order of the trays.
 pub fn routes_of(candidates: [Candidate]) -> List<Route> {
+  claim result.all_distinct(route => route)
   claim every route: Route {
     result.has(route) == any candidate in candidates { candidate.route() == route }
   }

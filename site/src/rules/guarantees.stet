@@ -6,7 +6,9 @@ import ./candidates {
   Candidate, Possible, is_a_candidate, may_be_meant, overlooks_nothing, possible_for,
 }
 import ./inquiries { Inquiry, Tray, is_deliverable }
-import ./readings { fits }
+import ./questions { answers_about, max_answers }
+import ./readings { fits, is_smudged }
+import ./scans { Field, a_legible_postmark_has_one_day }
 import ./truths { Answer, Truth, some_answer_is_true }
 
 // Whatever is under its smudges, a letter that's routed without asking is never in the wrong tray,
@@ -80,6 +82,36 @@ pub proof fn true_answers_lead_home(inquiry: Inquiry, truth: Truth) {
     :picked(pick) => the_door_decides(inquiry.directory, inquiry.possible, pick, truth)
     else => {}
   }
+}
+
+// So the one way for true answers to miss is a letter that should be forwarded and can't be. That
+// takes a name or a day that the clerk had no chance to give.
+pub proof fn forwarding_is_within_reach(inquiry: Inquiry, truth: Truth) {
+  require truth.agrees_with(inquiry.directory, inquiry.scan) and inquiry.scan.fits_day(truth.day)
+  require every answer in inquiry.answers { answer.is_true(inquiry.directory, truth) }
+  claim if inquiry.stage is :offering(_) | :picked(_)
+      and can_be_learned(inquiry, :name)
+      and can_be_learned(inquiry, :day) {
+    is_deliverable(inquiry.possible, truth.delivery(inquiry.directory))
+  }
+
+  prove truth.is_among(inquiry.directory, inquiry.possible)
+
+  if truth.delivery(inquiry.directory).order is some(order) {
+    prove inquiry.possible.may_follow(order)
+  }
+
+  prove every day in inquiry.possible.days {
+    if not is_smudged(inquiry.scan.day) { day == truth.day }
+  } by {
+    a_legible_postmark_has_one_day(inquiry.scan, day, truth.day)
+  }
+}
+
+spec fn can_be_learned(inquiry: Inquiry, field: Field) -> Bool {
+  not inquiry.scan.reading(field).is_empty()
+    and not inquiry.unreadable.has(field)
+    and answers_about(inquiry.directory, inquiry.possible, field).size <= max_answers
 }
 
 // Of the candidates at the true door, the right one is the only one that can be picked.

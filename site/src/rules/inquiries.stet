@@ -3,8 +3,8 @@
 import time { Date }
 import ./addresses { Directory, Door, Route }
 import ./candidates { Candidate, Possible, may_be_meant, possible_for, routes_of }
-import ./questions { Question, best_question, question_about }
-import ./readings { fits, gap }
+import ./questions { Question, best_question, is_not_worth_asking, question_about }
+import ./readings { fits, gap, is_smudged }
 import ./scans { Field, Scan }
 import ./truths { Answer, keeps_the_door }
 
@@ -59,6 +59,7 @@ pub type Inquiry {
   claim every name in @possible.names {
     if name is :named(person) { fits(@scan.name, person) }
   }
+  claim if @possible.names.has(:someone_else) { is_smudged(@scan.name) }
   claim every day in @possible.days { @scan.may_be_dated(day) }
   claim is_justified(@stage, @directory, @possible)
   // Until the clerk replies, no candidate is dropped, and nothing is picked or returned.
@@ -66,11 +67,30 @@ pub type Inquiry {
     @possible == possible_for(@directory, @scan)
       and @stage is :asking(_) | :offering(_) | :routed(_)
   }
-  // A field that the clerk has given up on isn't asked for again.
-  claim if @stage is :asking(question) { not @unreadable.has(question.field) }
+  // The clerk isn't asked for a field that's legible, or that they've given up on.
+  claim if @stage is :asking(question) {
+    is_smudged(@scan.reading(question.field)) and not @unreadable.has(question.field)
+  }
+  // The clerk isn't left to guess while there's a smudge that's worth asking about.
+  claim if @stage is :offering(_) | :picked(_) {
+    has_asked_all(@directory, @scan, @possible, @unreadable)
+  }
   // The questions come to an end. Each reply uses up a possibility or a field, or is the last.
   claim @replies.size + most_replies(@stage, @possible, @unreadable)
     <= possible_for(@directory, @scan).size() + Field.all.size + 1
+
+spec fn has_asked_all(
+  directory: Directory,
+  scan: Scan,
+  possible: Possible,
+  unreadable: [Field],
+) -> Bool {
+  every field: Field {
+    if scan.reading(field).has(gap) and not unreadable.has(field) {
+      is_not_worth_asking(directory, possible, field)
+    }
+  }
+}
 
 spec fn most_replies(stage: Stage, possible: Possible, unreadable: [Field]) -> Int {
   match stage {
@@ -203,7 +223,11 @@ pub fn Inquiry.reply(edit self, reply: Reply) {
 fn next_stage(directory: Directory, scan: Scan, possible: Possible, unreadable: [Field]) -> Stage {
   claim is_justified(result, directory, possible)
   claim result is :asking(_) | :offering(_) | :routed(_)
-  claim if result is :asking(question) { not unreadable.has(question.field) }
+  claim if result is :asking(question) {
+    not unreadable.has(question.field) and is_smudged(scan.reading(question.field))
+  }
+
+  claim if result is :offering(_) { has_asked_all(directory, scan, possible, unreadable) }
   claim (result is :routed(_)) == (routes_of(possible.candidates(directory)).size == 1)
 
   // No smudge that the clerk hasn't given up on would leave fewer routes in doubt.
@@ -224,6 +248,9 @@ fn next_stage(directory: Directory, scan: Scan, possible: Possible, unreadable: 
   untried = Field.all.filter(field => not unreadable.has(field))
   smudged = untried.filter(field => scan.reading(field).has(gap))
   if best_question(directory, possible, smudged) is some(question) { return :asking(question) }
+
+  // The search is slow without this.
+  prove has_asked_all(directory, scan, possible, unreadable)
 
   missing = untried.filter(field => scan.reading(field).is_empty())
   if found.size > max_offers and best_question(directory, possible, missing) is some(question) {

@@ -1,6 +1,6 @@
 // Chooses the one field that's most worth asking the clerk about.
-import ./addresses { Directory, Door, HouseNumber }
-import ./candidates { Possible, routes_of }
+import ./addresses { Directory, Door, HouseNumber, Route }
+import ./candidates { Candidate, Possible, routes_of }
 import ./groups { grouped }
 import ./scans { Field }
 
@@ -12,6 +12,10 @@ pub data Question { field: Field, answers: List<Possible> }
 
 // The most routes that any answer leaves in doubt. If it's one, the question settles the letter.
 pub fn Question.worst_case(self, directory: Directory) -> Int {
+  claim every answer in @answers { routes_of(answer.candidates(directory)).size <= result }
+  claim @answers.is_empty()
+    or any answer in @answers { routes_of(answer.candidates(directory)).size == result }
+
   @answers.map(answer => routes_of(answer.candidates(directory)).size).max() else 0
 }
 
@@ -24,6 +28,10 @@ fn Question.unsettled(self, directory: Directory) -> Int {
 // This is none if no field tells the candidates apart.
 pub fn best_question(directory: Directory, possible: Possible, fields: [Field]) -> Question? {
   claim if result is some(best) { fields.has(best.field) and best.divides(possible) }
+  claim if result is none {
+    every field in fields { is_not_worth_asking(directory, possible, field) }
+  }
+
   claim every field in fields {
     if question_about(directory, possible, field) is some(other) {
       result is some(best) and best.worst_case(directory) <= other.worst_case(directory)
@@ -85,16 +93,46 @@ pub spec fn have_in_common(one: Possible, other: Possible, field: Field) -> Bool
   }
 }
 
+// Asking would be no help, or would take more keys than there are.
+pub spec fn is_not_worth_asking(directory: Directory, possible: Possible, field: Field) -> Bool {
+  makes_no_difference(directory, possible, field)
+    or answers_about(directory, possible, field).size > max_answers
+}
+
+// Whether learning this field would be no help in sorting the letter.
+pub spec fn makes_no_difference(directory: Directory, possible: Possible, field: Field) -> Bool {
+  match field {
+    :street => every door in possible.doors { door.street == possible.doors[0].street }
+    :zone => every door in possible.doors { door.zone == possible.doors[0].zone }
+    :number => every door in possible.doors {
+      routes_at(directory, possible, door.number)
+        == routes_at(directory, possible, possible.doors[0].number)
+    }
+    :name => every order in directory.orders {
+      if possible.may_follow(order) {
+        every name in possible.names { name.has_order(order) }
+      }
+    }
+    :day => every order in directory.orders {
+      if possible.may_follow(order) {
+        every day in possible.days { order.covers(day) }
+      }
+    }
+  }
+}
+
 // This is none if the field would have only one answer, or more than there are keys for.
 pub fn question_about(directory: Directory, possible: Possible, field: Field) -> Question? {
   claim if result is some(question) { question.field == field and question.divides(possible) }
+  claim if result is none { is_not_worth_asking(directory, possible, field) }
 
   answers = answers_about(directory, possible, field)
   if 2 <= answers.size <= max_answers { Question { field, answers } } else { none }
 }
 
-fn answers_about(directory: Directory, possible: Possible, field: Field) -> List<Possible> {
+pub fn answers_about(directory: Directory, possible: Possible, field: Field) -> List<Possible> {
   claim is_partition(result, possible, field)
+  claim result.size >= 2 or makes_no_difference(directory, possible, field)
   claim every answer in result { result.size == 1 or answer.size() < possible.size() }
 
   match field {
@@ -108,6 +146,10 @@ fn answers_about(directory: Directory, possible: Possible, field: Field) -> List
 
 fn by_street(possible: Possible) -> List<Possible> {
   claim is_partition(result, possible, :street)
+  claim every answer in result {
+    every door in answer.doors { door.street == answer.doors[0].street }
+  }
+
   claim every answer in result { result.size == 1 or answer.size() < possible.size() }
 
   grouped(possible.doors, door => door.street).map(doors => Possible { ..possible, doors })
@@ -115,6 +157,10 @@ fn by_street(possible: Possible) -> List<Possible> {
 
 fn by_zone(possible: Possible) -> List<Possible> {
   claim is_partition(result, possible, :zone)
+  claim every answer in result {
+    every door in answer.doors { door.zone == answer.doors[0].zone }
+  }
+
   claim every answer in result { result.size == 1 or answer.size() < possible.size() }
 
   in_order = possible.doors.sorted_by(door => door.zone)
@@ -124,11 +170,11 @@ fn by_zone(possible: Possible) -> List<Possible> {
 // The clerk needn't tell apart two numbers that lead to the same routes.
 fn by_number(directory: Directory, possible: Possible) -> List<Possible> {
   claim is_partition(result, possible, :number)
+  claim result.size >= 2 or makes_no_difference(directory, possible, :number)
   claim every answer in result { result.size == 1 or answer.size() < possible.size() }
 
   numbers = Set.of(possible.doors.map(door => door.number)).keys().sorted()
-  alike =
-    grouped(numbers, number => routes_of(with_numbers(possible, [number]).candidates(directory)))
+  alike = grouped(numbers, number => routes_at(directory, possible, number))
   prove every number in numbers {
     any door in possible.doors { door.number == number }
   }
@@ -159,6 +205,10 @@ fn by_number(directory: Directory, possible: Possible) -> List<Possible> {
   alike.map(group => with_numbers(possible, group))
 }
 
+fn routes_at(directory: Directory, possible: Possible, number: HouseNumber) -> List<Route> {
+  routes_of(with_numbers(possible, [number]).candidates(directory))
+}
+
 fn with_numbers(possible: Possible, numbers: [HouseNumber]) -> Possible {
   claim result.names == possible.names and result.days == possible.days
   claim every door in result.doors { possible.doors.has(door) and numbers.has(door.number) }
@@ -172,17 +222,53 @@ fn with_numbers(possible: Possible, numbers: [HouseNumber]) -> Possible {
 // Nor need they tell apart two names, or two days, that the forwarding orders treat alike.
 fn by_name(directory: Directory, possible: Possible) -> List<Possible> {
   claim is_partition(result, possible, :name)
+  claim result.size >= 2 or makes_no_difference(directory, possible, :name)
   claim every answer in result { result.size == 1 or answer.size() < possible.size() }
 
   alike =
     grouped(possible.names, name => Possible { ..possible, names: [name] }.candidates(directory))
+  prove every order in directory.orders {
+    every a in possible.names {
+      every b in possible.names {
+        if alike.size < 2 and possible.may_follow(order) and a.has_order(order) {
+          b.has_order(order)
+        }
+      }
+    }
+  } by {
+    prove alike[0].has(a) and alike[0].has(b)
+    spec with_a = Possible { ..possible, names: [a] }
+    spec with_b = Possible { ..possible, names: [b] }
+    prove with_a.candidates(directory) == with_b.candidates(directory)
+    prove with_a.may_follow(order)
+    prove with_a.candidates(directory).has(Candidate { door: order.from, order })
+    prove with_b.candidates(directory).has(Candidate { door: order.from, order })
+  }
+
   alike.map(names => Possible { ..possible, names })
 }
 
 fn by_day(directory: Directory, possible: Possible) -> List<Possible> {
   claim is_partition(result, possible, :day)
+  claim result.size >= 2 or makes_no_difference(directory, possible, :day)
   claim every answer in result { result.size == 1 or answer.size() < possible.size() }
 
   alike = grouped(possible.days, day => Possible { ..possible, days: [day] }.candidates(directory))
+  prove every order in directory.orders {
+    every a in possible.days {
+      every b in possible.days {
+        if alike.size < 2 and possible.may_follow(order) and order.covers(a) { order.covers(b) }
+      }
+    }
+  } by {
+    prove alike[0].has(a) and alike[0].has(b)
+    spec with_a = Possible { ..possible, days: [a] }
+    spec with_b = Possible { ..possible, days: [b] }
+    prove with_a.candidates(directory) == with_b.candidates(directory)
+    prove with_a.may_follow(order)
+    prove with_a.candidates(directory).has(Candidate { door: order.from, order })
+    prove with_b.candidates(directory).has(Candidate { door: order.from, order })
+  }
+
   alike.map(days => Possible { ..possible, days })
 }

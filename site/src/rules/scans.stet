@@ -56,6 +56,11 @@ pub fn Scan.fits_day(self, day: Date) -> Bool {
   fits(@day, "{day.day}") or fits(@day, Int(day.day).zero_pad(2))
 }
 
+pub proof fn a_legible_postmark_has_one_day(scan: Scan, a: Date, b: Date) {
+  require not is_smudged(scan.day) and scan.fits_day(a) and scan.fits_day(b)
+  claim a.day == b.day
+}
+
 pub spec fn Scan.is_in_month(self, day: Date) -> Bool {
   day.year == @month.year and day.month == @month.month
 }
