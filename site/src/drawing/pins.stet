@@ -10,6 +10,10 @@ pub data Pin { door: Door, label: Text }
 pub data Highlights { doors: List<Door>, orders: List<Order>, pins: List<Pin> = [] }
 
 pub fn highlights_for(inquiry: Inquiry) -> Highlights {
+  // The map never points at a house that isn't in the directory.
+  claim every door in result.doors { inquiry.directory.has(door) }
+  claim every pin in result.pins { inquiry.directory.has(pin.door) }
+
   found = inquiry.suggestions()
   Highlights {
     doors: found.map(candidate => candidate.destination()),

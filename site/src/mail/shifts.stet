@@ -41,12 +41,19 @@ pub fn Shift.count_in_bag(self) -> Int { max(@cases.size - @position - 1, 0) }
 pub fn Shift.reply(edit self, reply: Reply) {
   claim @letters() == old @letters()
 
+  // Only the letter on the desk is answered.
+  claim @position == old @position and @cases.size == old @cases.size
+  claim every i, case in old @cases { i == @position or @cases[i] == case }
+
   if @is_over() { return }
   @cases[@position].inquiry.reply(reply)
 }
 
 pub fn Shift.take_next(edit self) {
   claim @cases == old @cases
+  claim @position
+    == old @position
+      + if old @on_desk() is some(case) and case.inquiry.tray() is not none { 1 } else { 0 }
 
   if @on_desk() is some(case) and case.inquiry.tray() is not none { @position += 1 }
 }
@@ -75,6 +82,10 @@ pub fn Shift.can_undo(self) -> Bool { @last_replied() is not none }
 // Takes back the clerk's last reply, and brings that letter back to the desk.
 pub fn Shift.undo(edit self) {
   claim @letters() == old @letters()
+
+  // Only the letter that comes back to the desk is changed.
+  claim @position <= old @position and @cases.size == old @cases.size
+  claim every i, case in old @cases { i == @position or @cases[i] == case }
 
   position = @last_replied() else return
   var replies = copy @cases[position].inquiry.replies

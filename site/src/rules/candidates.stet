@@ -38,6 +38,10 @@ pub fn Candidate.destination(self) -> Door {
 
 pub fn Candidate.route(self) -> Route { @destination().route }
 
+pub spec fn are_listed(directory: Directory, candidates: [Candidate]) -> Bool {
+  every it in candidates { directory.has(it.door) and directory.has(it.destination()) }
+}
+
 pub fn possible_for(directory: Directory, scan: Scan) -> Possible {
   Possible {
     doors: doors_for(directory, scan),
@@ -118,6 +122,7 @@ pub fn Possible.is_sure_of(self, order: Order) -> Bool {
 
 pub fn Possible.candidates(self, directory: Directory) -> List<Candidate> {
   claim every candidate in result { @doors.has(candidate.door) }
+  claim if every door in @doors { directory.has(door) } { are_listed(directory, result) }
 
   // A candidate is forwarded only by an order from its door, for a name and a day that are
   // possible.

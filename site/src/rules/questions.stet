@@ -51,7 +51,7 @@ pub spec fn Question.divides(self, possible: Possible) -> Bool {
 }
 
 pub spec fn is_partition(parts: [Possible], whole: Possible, field: Field) -> Bool {
-  every part in parts { is_part(part, whole, field) }
+  every part in parts { is_part(part, whole, field) and has_one_value(part, field) }
     and every i in 0..parts.size {
       every j in 0..parts.size { i == j or not have_in_common(parts[i], parts[j], field) }
     }
@@ -73,6 +73,14 @@ pub spec fn is_part(part: Possible, whole: Possible, field: Field) -> Bool {
       not part.doors.is_empty() and part.names == whole.names and part.days == whole.days
     :name => not part.names.is_empty() and part.doors == whole.doors and part.days == whole.days
     :day => not part.days.is_empty() and part.doors == whole.doors and part.names == whole.names
+  }
+}
+
+// Numbers, names and days may be lumped together, but each street or zone is an answer of its own.
+pub spec fn has_one_value(part: Possible, field: Field) -> Bool {
+  every door in part.doors {
+    (field != :street or door.street == part.doors[0].street)
+      and (field != :zone or door.zone == part.doors[0].zone)
   }
 }
 
@@ -146,10 +154,6 @@ pub fn answers_about(directory: Directory, possible: Possible, field: Field) -> 
 
 fn by_street(possible: Possible) -> List<Possible> {
   claim is_partition(result, possible, :street)
-  claim every answer in result {
-    every door in answer.doors { door.street == answer.doors[0].street }
-  }
-
   claim every answer in result { result.size == 1 or answer.size() < possible.size() }
 
   grouped(possible.doors, door => door.street).map(doors => Possible { ..possible, doors })
@@ -157,10 +161,6 @@ fn by_street(possible: Possible) -> List<Possible> {
 
 fn by_zone(possible: Possible) -> List<Possible> {
   claim is_partition(result, possible, :zone)
-  claim every answer in result {
-    every door in answer.doors { door.zone == answer.doors[0].zone }
-  }
-
   claim every answer in result { result.size == 1 or answer.size() < possible.size() }
 
   in_order = possible.doors.sorted_by(door => door.zone)

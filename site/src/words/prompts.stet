@@ -1,7 +1,7 @@
 // What the page says to the clerk at each stage of a letter.
 import ./phrases { either, month_name, number_list, period }
 import ../rules/addresses { Door }
-import ../rules/candidates { Candidate, Possible, routes_of }
+import ../rules/candidates { Candidate, Possible, are_listed, routes_of }
 import ../rules/inquiries { Inquiry }
 import ../rules/questions { Question }
 import ../rules/readings { fits, is_smudged }
@@ -13,6 +13,15 @@ pub data Choice { label: Text, detail: Text = "", candidates: List<Candidate> }
 pub data Prompt { title: Text, lines: List<Text>, choices: List<Choice> = [] }
 
 pub fn prompt_for(inquiry: Inquiry) -> Prompt {
+  // A key sends a position, so each choice has to show the answer or the offer at its own position.
+  claim match inquiry.stage {
+    :asking(question) => shows_answers(result.choices, inquiry, question)
+    :offering(offers) => shows_offers(result.choices, offers)
+    else => result.choices.is_empty()
+  }
+
+  claim every choice in result.choices { are_listed(inquiry.directory, choice.candidates) }
+
   match inquiry.stage {
     :asking(question) => ask(inquiry, question)
     :offering([]) => Prompt {
@@ -36,6 +45,21 @@ pub fn prompt_for(inquiry: Inquiry) -> Prompt {
   }
 }
 
+spec fn shows_answers(choices: [Choice], inquiry: Inquiry, question: Question) -> Bool {
+  choices.size == question.answers.size and every i, answer in question.answers {
+    choices[i].candidates == answer.candidates(inquiry.directory) and every door in answer.doors {
+      (question.field != :street or choices[i].label == door.street)
+        and (question.field != :zone or choices[i].label == "Zone {door.zone}")
+    }
+  }
+}
+
+spec fn shows_offers(choices: [Choice], offers: [Candidate]) -> Bool {
+  choices.size == offers.size and every i, it in offers {
+    choices[i].candidates == [it] and choices[i].label == "{it.door.number} {it.door.street}"
+  }
+}
+
 table question_title(field: Field) -> Str {
   :street => "Which street is it?"
   :number => "Which house number is it?"
@@ -45,6 +69,14 @@ table question_title(field: Field) -> Str {
 }
 
 fn ask(inquiry: Inquiry, question: Question) -> Prompt {
+  proved require question.divides(inquiry.possible)
+  claim shows_answers(result.choices, inquiry, question)
+  claim every choice in result.choices { are_listed(inquiry.directory, choice.candidates) }
+
+  prove every answer in question.answers {
+    every door in answer.doors { inquiry.directory.has(door) }
+  }
+
   found = inquiry.suggestions()
   effect = if question.worst_case(inquiry.directory) == 1 {
     "This one answer settles it."
@@ -84,6 +116,8 @@ fn answer_label(field: Field, answer: Possible) -> Text {
 }
 
 fn offer(inquiry: Inquiry, offers: [Candidate]) -> Prompt {
+  claim shows_offers(result.choices, offers)
+
   is_contradiction = not inquiry.possible.doors.any(door => inquiry.scan.fits_exactly(door))
   var lines: List<Text> = [
     if is_contradiction {
