@@ -1,0 +1,151 @@
+// The proofs suppose that the clerk's answers are true, but a clerk sees only the words on the
+// slip. This one reads those, and the envelope, and knows nothing of what an answer holds.
+import time { Date }
+import ./prompts { prompt_for }
+import ../mail/letters { Letter }
+import ../mail/shifts { Case }
+import ../rules/addresses { Door, Order }
+import ../rules/inquiries { Reply, Tray }
+import ../rules/scans { Field }
+import ../town/town
+
+type Who = mover | mover_in_capitals | next_mover | relative | stranger
+type When = eve | first_day | last_day | morrow | in_june(u8)
+
+// Each bit smears one character of its field.
+type Smears { name: u16, number: u8, street: u16, zone: u8, day: u8 }
+
+// Most letters are for an old address, and near an end of its order, where mistakes would show.
+type Mail { order: u8, other_door: u16?, who: Who, when: When, smears: Smears }
+
+type Posted { door: Door, person: Text, day: Date }
+
+fn posted(mail: Mail) -> Posted {
+  orders = town.directory.orders
+  order = orders[mail.order % orders.size]
+  day = match mail.when {
+    :eve => order.first_day.plus_days(-1)
+    :first_day => order.first_day
+    :last_day => order.last_day
+    :morrow => order.last_day.plus_days(1)
+    :in_june(n) => town.date(6, 1 + n % 30)
+  }
+
+  Posted {
+    door: if mail.other_door is some(n) { town.doors[n % town.doors.size] } else { order.from },
+    person: match mail.who {
+      :mover => order.person
+      :mover_in_capitals => order.person.upper_ascii()
+      :next_mover => orders[(Int(mail.order) + 1) % orders.size].person
+      :relative => "Z{order.person[1..]}"
+      :stranger => "Pat Doe"
+    },
+    day: if day is some(date) and date.year == town.year { date } else { order.last_day },
+  }
+}
+
+fn smeared(text: Str, mask: Int) -> Text {
+  var ink = ""
+  for i, char in text.chars.list() {
+    ink.add(if (mask >> i) % 2 == 1 { "[{char}]" } else { "{char}" })
+  }
+
+  ink
+}
+
+fn envelope(it: Posted, smears: Smears) -> Letter {
+  Letter {
+    name: smeared(it.person, smears.name),
+    number: smeared("{it.door.number}", smears.number),
+    street: smeared(it.door.street, smears.street),
+    zone: smeared("{it.door.zone}", smears.zone),
+    day: smeared(Int(it.day.day).zero_pad(2), smears.day),
+    month: it.day.month,
+  }
+}
+
+// This is the brief's forwarding rule, with none of the page's code.
+fn order_in_force(it: Posted) -> Order? {
+  town.directory.orders.first_where(order => {
+    order.from == it.door
+      and order.person.upper_ascii() == it.person.upper_ascii()
+      and order.first_day.day_number() <= it.day.day_number() <= order.last_day.day_number()
+  })
+}
+
+// Whether a list such as "1–17, 19–31 odd or 40" has this number.
+fn lists(label: Str, number: Int) -> Bool {
+  label.replace(" or ", ", ").split_text(", ").any(part => {
+    (from, to) = part.cut(' ').0.cut_text("–")
+    first = from.to_int() else panic("a run has no start")
+    last = (to else from).to_int() else panic("a run has no end")
+    step = if part.contains("odd") or part.contains("even") { 2 } else { 1 }
+    first <= number <= last and (number - first) % step == 0
+  })
+}
+
+fn true_labels(title: Str, labels: [Text], it: Posted) -> List<Text> {
+  found = labels.filter(label => match title {
+    "Which street is it?" => label == it.door.street
+    "Which house number is it?" => lists(label, it.door.number)
+    "Which zone is it?" => label == "Zone {it.door.zone}"
+    "Which day is on the postmark?" => lists(label, it.day.day)
+    "Who is it for?" => label.upper_ascii() == it.person.upper_ascii()
+    else => panic("that isn't a question")
+  })
+
+  if found.is_empty() { labels.filter(label => label == "Someone else") } else { found }
+}
+
+// The clerk answers every question, except that they can't make out the `hopeless` fields.
+fn sorted(it: Posted, letter: Letter, hopeless: [Field]) -> Case {
+  var replies = List<Reply>(), case = Case(letter)
+  while case.inquiry.stage is :asking(question) {
+    prompt = prompt_for(case.inquiry)
+    labels = prompt.choices.map(choice => choice.label)
+    [label] = true_labels(prompt.title, labels, it) else panic("there isn't just one true answer")
+    position = labels.find(label) else panic("it was among them")
+    replies.push(if hopeless.has(question.field) { :cannot_read } else { :choose(position) })
+    case = Case(letter, replies: replies)
+  }
+
+  case
+}
+
+test "reading out the envelope is enough to reach the right tray, with no offers" (mail: Mail) {
+  it = posted(mail)
+  inquiry = sorted(it, envelope(it, mail.smears), []).inquiry
+  expect inquiry.tray() == Tray.route((order_in_force(it)?.to else it.door).route)
+  expect inquiry.delivery() is none or inquiry.delivery()?.order == order_in_force(it)
+}
+
+test "whatever the clerk can't read, and then picks, no label is for another person or day" (
+  mail: Mail,
+  hopeless: List<Field>,
+) {
+  it = posted(mail)
+  case = sorted(it, envelope(it, mail.smears), hopeless)
+  for position in 0..6 {
+    var inquiry = copy case.inquiry
+    inquiry.reply(:choose(position))
+    if inquiry.delivery()?.order is some(order) {
+      expect order_in_force(Posted { ..it, door: order.from }) == order
+    }
+  }
+}
+
+test "every order begins and ends on its own days, when the name and the day are smeared" {
+  smears = Smears { name: 0xffff, number: 0, street: 0, zone: 0, day: 3 }
+  order = u8(each(0..town.directory.orders.size))
+  for who in Who.all {
+    for when in [When.eve, :first_day, :last_day, :morrow] {
+      it = posted(Mail { order, other_door: none, who, when, smears })
+      inquiry = sorted(it, envelope(it, smears), []).inquiry
+      expect inquiry.tray() == Tray.route((order_in_force(it)?.to else it.door).route)
+
+      // A move within one route isn't asked about, so then it's left to the carrier.
+      is_local = order_in_force(it)?.to.route == it.door.route
+      expect inquiry.delivery()?.order == if is_local { none } else { order_in_force(it) }
+    }
+  }
+}
