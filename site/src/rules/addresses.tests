@@ -36,6 +36,21 @@ test "nobody can have two orders on one day" {
   expect Directory(town.directory.stretches, [first, onward]) fails Flaw.clashing_orders
 }
 
+test "someone may move again the day after their order ends, and each day has its own order" {
+  first = town.directory.orders[0]
+  second = Order {
+    ..first,
+    to: town.door(1, "Mill Lane"),
+    first_day: town.date(9, 1),
+    last_day: town.date(9, 1),
+  }
+
+  directory = Directory(town.directory.stretches, [first, second])
+  expect directory.order_for(first.from, first.person, town.date(8, 31)) == first
+  expect directory.order_for(first.from, first.person, town.date(9, 1)) == second
+  expect directory.order_for(first.from, first.person, town.date(9, 2)) is none
+}
+
 test "an order is for one person at one door, from its first day to its last" {
   home = town.door(26, "Mill Lane")
   days = [3, 4, 24, 25].map(day => town.directory.order_for(home, "Hugh Marsh", town.date(6, day)))

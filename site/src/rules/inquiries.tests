@@ -43,6 +43,11 @@ test "a field that was left out is asked for only when there are too many candid
     and question.field == :number
 }
 
+test "six candidates are all offered, and seven are too many" {
+  expect after(scan("25", "", ""), []).stage is :offering(offers) and offers.size == 6
+  expect after(scan("18", "", ""), []).stage is :asking(_)
+}
+
 test "the likeliest explanation of a contradiction is offered first" {
   inquiry = after(scan("12", "Church Street", "3"), [])
   expect suggested(inquiry) == ["12 Church Street", "21 Church Street", "13 Church Street"]

@@ -21,6 +21,14 @@ test "the field that leaves the fewest routes in doubt is the one asked for" {
   expect ask(scan("?4", "High Street", "?"))?.field == Field.number
 }
 
+test "a tie goes to the field that leaves fewer candidates unsettled, and then has fewer answers" {
+  // Either may leave three routes, but the number does so for 9 doors and the street for 55.
+  expect ask(scan("??", "???? Street", "?"), fields: [:street, :number])?.field == Field.number
+
+  // Either settles it, but there are four streets and only three zones.
+  expect ask(scan("?", "?ill ????", "?"))?.field == Field.zone
+}
+
 test "numbers that lead to the same route are one answer" {
   question = ask(scan("?4", "High Street", "")) else panic("no question")
   numbers = question.answers.map(answer => answer.doors.map(door => Int(door.number)))

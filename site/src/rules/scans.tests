@@ -19,6 +19,16 @@ test "two mistakes, or a wild one, rule a door out" {
   expect scan("14", "Pear Row", "1").fit(door) is none
 }
 
+test "a wrong number is forgiven just when it's one out, or its two digits are swapped" {
+  for door in town.doors.filter(door => door.street == "High Street") {
+    reversed = "{door.number}".chars.list().reversed().map(digit => "{digit}").join("")
+    for written in 0..=120 {
+      is_near = (written - door.number).abs() <= 1 or "{written}" == reversed
+      expect (scan("{written}", door.street, "").fit(door) is not none) == is_near
+    }
+  }
+}
+
 test "zeros in front of a number make no difference, and a sign makes it no number" {
   door = town.door(14, "Mill Lane")
   expect scan("014", "Mill Lane", "1").fit(door) == Fit.exact
