@@ -1,5 +1,5 @@
 import test_tabs { BrowserTab, css, open_tab }
-import ../clerk { choices, counts, press_each, sort_up_to, title }
+import ../clerk { choices, counts, explanation, press_each, sort_up_to, title }
 
 with test_tabs
 
@@ -76,4 +76,43 @@ test "the report lists a written letter, but doesn't mark it" {
   tab.click("Finish the bag")
   expect tab.texts(css(".summary h2")) == ["12 of 12 went to the right place"]
   expect tab.texts(css("tr:last-child td")) == ["Kit", "Not known", "Gull", "Your own letter"]
+}
+
+fn labels(tab: BrowserTab) -> List<Text> { tab.texts(css(".forwarding-label")) }
+
+test "no label is shown while it's in doubt whether an order applies" {
+  tab = open_tab("/")
+
+  // Leo Varga moved within Robin's route, so the letter is routed with the name still unread.
+  write(tab, "[Leo] Varga", "6", "Market Street", "3")
+  expect forecast(tab) == "Routed without asking: Robin" and labels(tab).is_empty()
+  tab.type("Name", "Leo Varga")
+  expect labels(tab) == ["Forward to 27 Market Street"]
+
+  // The first of these offers would be forwarded, but it hasn't been picked.
+  write(tab, "Ida Pell", "7", "Pear Row", "3")
+  expect forecast(tab) == "Which did the sender mean?" and labels(tab).is_empty()
+}
+
+test "the report doesn't count a letter as forwarded unless it had a label" {
+  tab = open_tab("/")
+  sort_up_to(tab, 13)
+  write(tab, "[Leo] Varga", "6", "Market Street", "3")
+  tab.click("Put it on the desk")
+  tab.click("Finish the bag")
+  expect tab.texts(css(".summary dd")) == ["5", "3", "10"]
+}
+
+test "each key and each button gives its own answer, from the first to the seventeenth" {
+  is_by_key = each(true, false)
+  tab = open_tab("/")
+  write(tab, "Kit", "1", "", "")
+  tab.click("Put it on the desk")
+  streets = choices(tab)
+  expect streets.size == 17
+  for position, key in "a b c d e f g h i j k l m n o p q".words().list() {
+    if is_by_key { tab.press(key) } else { tab.click(css(".choice", showing: streets[position])) }
+    expect explanation(tab) == "It goes to 1 {streets[position]}."
+    tab.press("u")
+  }
 }

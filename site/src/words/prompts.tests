@@ -14,6 +14,12 @@ test "a question that may not be the last doesn't promise to be" {
   expect prompt.lines == ["3 addresses are possible, on 3 routes. This narrows it down the most."]
 }
 
+test "a door that a letter may be either written or forwarded to is counted once" {
+  // The street has 32 doors, and Leo Varga's mail goes from one of them to another.
+  expect prompt_after(scan("", "Market Street", "", name: "Leo Varga"), []).lines
+    == ["All 31 possible addresses are on this route, so its carrier can find the door."]
+}
+
 test "the numbers of a whole street are given as runs" {
   labels = prompt_after(scan("", "High Street", ""), []).choices.map(choice => choice.label)
   expect labels == ["1–17 or 19–31 odd", "18–48 even", "33–63 odd or 50–64 even"]
@@ -44,6 +50,8 @@ test "the clerk is told why forwarding isn't on offer" {
 
 test "a letter with nowhere to go says why" {
   expect prompt_after(scan("88", "Mill Lane", ""), []).lines
+    == ["Mill Lane has only the numbers 1–32."]
+  expect prompt_after(scan("088", "Mill Lane", "", name: "I?? Pell", day: "??"), []).lines
     == ["Mill Lane has only the numbers 1–32."]
   expect prompt_after(scan("1", "Abbey Road", ""), []).lines
     == ["The directory has no street that fits this address."]
