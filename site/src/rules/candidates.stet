@@ -209,10 +209,4 @@ pub proof fn is_a_candidate(
     and possible.days.has(day)
   claim possible.candidates(directory)
     .has(Candidate { door, order: directory.order_for(door, person, day) })
-
-  if directory.order_for(door, person, day) is some(order) {
-    prove possible.may_follow(order)
-  } else {
-    prove possible.may_stay_at(directory, door)
-  }
 }

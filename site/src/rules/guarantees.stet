@@ -75,6 +75,7 @@ pub proof fn true_answers_lead_home(inquiry: Inquiry, truth: Truth) {
     inquiry.tray() == right_tray and inquiry.delivery() == right
   }
 
+  // No true answer rules out the truth, so the right place is still among the candidates.
   prove truth.is_among(inquiry.directory, inquiry.possible)
   is_a_candidate(inquiry.directory, inquiry.possible, truth.door, truth.person, truth.day)
   match inquiry.stage {
@@ -94,8 +95,6 @@ pub proof fn forwarding_is_within_reach(inquiry: Inquiry, truth: Truth) {
       and can_be_learned(inquiry, :day) {
     is_deliverable(inquiry.possible, truth.delivery(inquiry.directory))
   }
-
-  prove truth.is_among(inquiry.directory, inquiry.possible)
 
   if truth.delivery(inquiry.directory).order is some(order) {
     prove inquiry.possible.may_follow(order)

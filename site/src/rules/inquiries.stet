@@ -128,6 +128,7 @@ pub fn is_deliverable(possible: Possible, candidate: Candidate) -> Bool {
 
 pub fn Inquiry.new(take directory: Frozen<Directory>, take scan: Scan) -> Inquiry {
   claim result.replies.is_empty() and result.scan == scan and result.directory == directory
+  claim result.unreadable.is_empty()
 
   // The clerk is troubled only when the route really is in doubt.
   claim (result.stage is :routed(_))

@@ -175,11 +175,8 @@ fn by_number(directory: Directory, possible: Possible) -> List<Possible> {
 
   numbers = Set.of(possible.doors.map(door => door.number)).keys().sorted()
   alike = grouped(numbers, number => routes_at(directory, possible, number))
-  prove every number in numbers {
-    any door in possible.doors { door.number == number }
-  }
 
-  prove every door in possible.doors { numbers.has(door.number) }
+  // Each door is in just one group, and each group has a door that the others lack.
   prove every group in alike {
     any door in possible.doors { door.number == group[0] }
   }
@@ -227,6 +224,8 @@ fn by_name(directory: Directory, possible: Possible) -> List<Possible> {
 
   alike =
     grouped(possible.names, name => Possible { ..possible, names: [name] }.candidates(directory))
+
+  // Names in one group have the same candidates, so an order that's for one is for them all.
   prove every order in directory.orders {
     every a in possible.names {
       every b in possible.names {
@@ -240,8 +239,6 @@ fn by_name(directory: Directory, possible: Possible) -> List<Possible> {
     spec with_a = Possible { ..possible, names: [a] }
     spec with_b = Possible { ..possible, names: [b] }
     prove with_a.candidates(directory) == with_b.candidates(directory)
-    prove with_a.may_follow(order)
-    prove with_a.candidates(directory).has(Candidate { door: order.from, order })
     prove with_b.candidates(directory).has(Candidate { door: order.from, order })
   }
 
@@ -254,6 +251,8 @@ fn by_day(directory: Directory, possible: Possible) -> List<Possible> {
   claim every answer in result { result.size == 1 or answer.size() < possible.size() }
 
   alike = grouped(possible.days, day => Possible { ..possible, days: [day] }.candidates(directory))
+
+  // Likewise, an order that covers one day of a group covers them all.
   prove every order in directory.orders {
     every a in possible.days {
       every b in possible.days {

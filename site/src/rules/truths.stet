@@ -54,8 +54,6 @@ pub proof fn keeps_the_door(question: Question, possible: Possible, position: Si
 
   spec answer = Answer { field: question.field, chosen: question.answers[position] }
   claim if possible.doors.has(door) and answer.allows_door(door) { answer.chosen.doors.has(door) }
-
-  prove possible.names.has(possible.names[0]) and possible.days.has(possible.days[0])
 }
 
 // The clerk always has a true answer to give.
