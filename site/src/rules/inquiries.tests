@@ -23,6 +23,13 @@ test "a number with a zero in front isn't taken for its neighbors, which are on 
   expect after(scan("+18", "High Street", "1"), []).stage is :offering([])
 }
 
+test "a smudge may hide a zero in front, so 07 isn't taken for 17, which is on another route" {
+  reading = scan("?7", "Church Street", "")
+  expect suggested(after(reading, [])) == ["7 Church Street", "17 Church Street"]
+  expect after(reading, []).stage is :asking(question) and question.field == :number
+  expect after(reading, [:choose(0)]).tray() == Tray.route(:wren)
+}
+
 test "one answer settles a letter that could be on two routes" {
   reading = scan("14", "?ill Lane", "")
   expect after(reading, []).tray() is none
