@@ -60,6 +60,14 @@ pub spec fn may_be_meant(directory: Directory, scan: Scan, door: Door) -> Bool {
         and every other: Door { not (directory.has(other) and scan.fits_exactly(other)) }))
 }
 
+// A door that was addressed correctly may be meant, whatever is smudged, and however many zeros its
+// number was written with.
+pub proof fn a_sound_address_is_kept(directory: Directory, scan: Scan, door: Door, width: Size) {
+  require directory.has(door) and fits(scan.number, door.number.zero_pad(width))
+  require fits(scan.street, door.street) and fits(scan.zone, "{door.zone}")
+  claim may_be_meant(directory, scan, door)
+}
+
 fn doors_for(directory: Directory, scan: Scan) -> List<Door> {
   claim every door: Door { result.has(door) == may_be_meant(directory, scan, door) }
   claim every door in result { directory.has(door) }
