@@ -7,7 +7,7 @@ pub const contents = List.filled_by(troubles.size, i => Letter { ..troubles[i], 
 const troubles: List<Letter> = [
   // Two streets fit, and the number makes no difference.
   letter("Edith Crane", "1[4]", "[Mi]ll Lane", "?", day: "04", home: at(14, "Mill Lane")),
-  // Three doors fit, and one carrier goes to them all.
+  // Four doors fit, and one carrier goes to them all.
   letter(
     "Arthur Bloom",
     "[2]2",

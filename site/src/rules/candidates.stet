@@ -50,12 +50,12 @@ pub fn possible_for(directory: Directory, scan: Scan) -> Possible {
   }
 }
 
-// The sender is only suspected of a mistake if no door agrees with all that they wrote.
+// The sender is only suspected of a mistake if no door fits exactly.
 pub spec fn may_be_meant(directory: Directory, scan: Scan, door: Door) -> Bool {
   opaque
 
   directory.has(door)
-    and (scan.fits_exactly(door)
+    and (scan.agrees_with(door)
       or (scan.fit(door) is not none
         and every other: Door { not (directory.has(other) and scan.fits_exactly(other)) }))
 }
@@ -72,12 +72,15 @@ fn doors_for(directory: Directory, scan: Scan) -> List<Door> {
   claim every door: Door { result.has(door) == may_be_meant(directory, scan, door) }
   claim every door in result { directory.has(door) }
   claim every door: Door {
-    if directory.has(door) and scan.fits_exactly(door) { result.has(door) }
+    if directory.has(door) and scan.agrees_with(door) { result.has(door) }
   }
 
   doors = directory.doors()
-  exact = doors.filter(door => scan.fits_exactly(door))
-  if exact.is_empty() { doors.filter(door => scan.fit(door) is not none) } else { exact }
+  if doors.any(door => scan.fits_exactly(door)) {
+    doors.filter(door => scan.agrees_with(door))
+  } else {
+    doors.filter(door => scan.fit(door) is not none)
+  }
 }
 
 fn names_for(directory: Directory, scan: Scan) -> List<Addressee> {
@@ -195,7 +198,7 @@ pub proof fn overlooks_nothing(
   person: Str,
   day: Date,
 ) {
-  require directory.has(door) and scan.fits_exactly(door) and fits(scan.name, person)
+  require directory.has(door) and scan.agrees_with(door) and fits(scan.name, person)
   require day.year == scan.month.year and day.month == scan.month.month and scan.fits_day(day)
   claim possible_for(directory, scan)
     .candidates(directory)

@@ -8,7 +8,7 @@ fn destinations(reading: Scan) -> List<Text> {
 }
 
 test "only doors that exist are candidates" {
-  expect destinations(scan("?4", "Mill Lane", "1")) == ["14 Mill Lane", "24 Mill Lane"]
+  expect destinations(scan("?4", "Mill Lane", "1")) == [4, 14, 24].map(n => "{n} Mill Lane")
   expect destinations(scan("?", "Quay Side", "")) == [1, 3, 5, 7, 9].map(n => "{n} Quay Side")
   expect destinations(scan("88", "Mill Lane", "1")).is_empty()
 }
@@ -20,6 +20,10 @@ test "a sound address isn't second-guessed" {
 test "an address that contradicts itself has a candidate for each mistake that would explain it" {
   expect destinations(scan("14", "Mill Lane", "3")) == ["14 Mill Lane", "14 Mill Road"]
   expect destinations(scan("16", "Quay Side", "")) == ["15 Quay Side", "17 Quay Side"]
+}
+
+test "a zero that may be under a smudge doesn't clear the sender of a mistake" {
+  expect destinations(scan("?3", "Church Street", "1")).has("13 Church Street")
 }
 
 test "a letter is forwarded for the named person, and not for the rest of the house" {

@@ -14,7 +14,7 @@ import ./truths { Answer, Truth, some_answer_is_true }
 // Whatever is under its smudges, a letter that's routed without asking is never in the wrong tray,
 // and never has a forwarding label that's meant for another person or another day.
 pub proof fn never_misroutes(inquiry: Inquiry, door: Door, person: Str, day: Date) {
-  require inquiry.directory.has(door) and inquiry.scan.fits_exactly(door)
+  require inquiry.directory.has(door) and inquiry.scan.agrees_with(door)
   require fits(inquiry.scan.name, person) and inquiry.scan.fits_day(day)
   require day.year == inquiry.scan.month.year and day.month == inquiry.scan.month.month
 

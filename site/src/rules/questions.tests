@@ -32,7 +32,7 @@ test "a tie goes to the field that leaves fewer candidates unsettled, and then h
 test "numbers that lead to the same route are one answer" {
   question = ask(scan("?4", "High Street", "")) else panic("no question")
   numbers = question.answers.map(answer => answer.doors.map(door => Int(door.number)))
-  expect numbers == [[14], [24, 34, 44], [54, 64]]
+  expect numbers == [[4, 14], [24, 34, 44], [54, 64]]
 }
 
 test "the days are divided where the order ends" {

@@ -19,22 +19,27 @@ pub fn Scan.reading(self, field: Field) -> Str {
   }
 }
 
-// How a door agrees with a scan: exactly, or but for one mistake. The likelier ones come first.
-pub type Fit = exact | wrong_zone | wrong_street | swapped_digits | one_off
+// How a door agrees with a scan: exactly, but for one mistake, or only if a smudge hides a zero in
+// front of its number. The likelier ones come first.
+pub type Fit = exact | wrong_zone | wrong_street | swapped_digits | one_off | hidden_zero
 
 // A house number may be written with zeros in front, as in 07.
-pub fn Scan.fits_number(self, number: Int) -> Bool {
-  fits(@number, number.zero_pad(if @number.starts_with("0") { @number.size } else { 1 }))
+pub fn Scan.fits_number(self, number: Int) -> Bool { fits(@number, number.zero_pad(@number.size)) }
+
+// Whether all that's legible agrees with the door, so that the sender needn't have made a mistake.
+pub fn Scan.agrees_with(self, door: Door) -> Bool {
+  @fits_number(door.number) and fits(@street, door.street) and fits(@zone, "{door.zone}")
 }
 
+// A zero in front is rare, so one that can't be seen doesn't make an exact fit.
 pub fn Scan.fits_exactly(self, door: Door) -> Bool {
-  @fits_number(door.number) and fits(@street, door.street) and fits(@zone, "{door.zone}")
+  @agrees_with(door) and not (@number.starts_with("?") and "{door.number}".size < @number.size)
 }
 
 // This is none if it would take more than one mistake to explain the door.
 pub fn Scan.fit(self, door: Door) -> Fit? {
   match (@fits_number(door.number), fits(@street, door.street), fits(@zone, "{door.zone}")) {
-    (true, true, true) => :exact
+    (true, true, true) => if @fits_exactly(door) { :exact } else { :hidden_zero }
     (true, true, false) => :wrong_zone
     (true, false, true) if resembles(@street, door.street) => :wrong_street
     (false, true, true) => number_slip(@number, door)

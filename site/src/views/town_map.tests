@@ -6,12 +6,12 @@ with test_tabs
 test "the map lights the candidates, and pins each answer" {
   tab = open_tab("/")
   sort_up_to(tab, 3)
-  expect tab.texts(css(".house.lit")) == ["14", "24", "34", "44", "54", "64"]
-  expect tab.count(css(".house.lit[data-address$='High Street']")) == 6
+  expect tab.texts(css(".house.lit")) == ["4", "14", "24", "34", "44", "54", "64"]
+  expect tab.count(css(".house.lit[data-address$='High Street']")) == 7
   expect tab.texts(css(".pin[data-address='34 High Street']")) == ["B"]
   expect tab.texts(css(".pin")) == ["A", "B", "C"]
   expect tab.texts(css(".map-frame figcaption > span"))
-    == ["Wren 14 High Street", "Lark 54 or 64 High Street", "Robin 24, 34 or 44 High Street"]
+    == ["Wren 4 or 14 High Street", "Lark 54 or 64 High Street", "Robin 24, 34 or 44 High Street"]
   tab.press("b")
   expect tab.texts(css(".house.lit.tray-robin")) == ["24", "34", "44"]
   expect tab.count(css(".house.lit")) == 3 and tab.count(css(".pin")) == 0

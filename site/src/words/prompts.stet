@@ -118,7 +118,7 @@ fn answer_label(field: Field, answer: Possible) -> Text {
 fn offer(inquiry: Inquiry, offers: [Candidate]) -> Prompt {
   claim shows_offers(result.choices, offers)
 
-  is_contradiction = not inquiry.possible.doors.any(door => inquiry.scan.fits_exactly(door))
+  is_contradiction = not inquiry.possible.doors.any(door => inquiry.scan.agrees_with(door))
   var lines: List<Text> = [
     if is_contradiction {
       "No door fits the address as it's written. Each of these is one mistake away."
@@ -159,6 +159,7 @@ table mistake(fit: Fit?) -> Str? {
   some(:wrong_street)   => "the street is miswritten"
   some(:swapped_digits) => "the digits are swapped"
   some(:one_off)        => "the number is one out"
+  some(:hidden_zero)    => "the smudge hides a zero"
   else                  => none
 }
 

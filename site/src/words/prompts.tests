@@ -34,6 +34,12 @@ test "each offer says which mistake it assumes" {
   ]
 }
 
+test "a door that needs a zero under the smudge is offered last, and says so" {
+  choices = prompt_after(scan("?7", "Church Street", ""), [:cannot_read]).choices
+  expect choices.map(choice => "{choice.label}: {choice.detail}")
+    == ["17 Church Street: Zone 3", "7 Church Street: Zone 1, if the smudge hides a zero"]
+}
+
 test "an offer says where it would be forwarded" {
   prompt = prompt_after(scan("7", "Pear Row", "3", name: "Ida Pell"), [])
   expect prompt.choices.map(choice => choice.detail) == [
