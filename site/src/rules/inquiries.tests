@@ -30,6 +30,17 @@ test "a smudge may hide a zero in front, so 07 isn't taken for 17, which is on a
   expect after(reading, [:choose(0)]).tray() == Tray.route(:wren)
 }
 
+test "a mistaken address isn't sent to the wrong carrier for having a smudge or a zero as well" {
+  (number, street, zone, meant) = each(
+    ("20", "?ill Street", "1", "20 Mill Lane"),
+    ("?2", "Quay Side", "", "11 Quay Side"),
+    ("021", "Mill Road", "", "12 Mill Road"),
+  )
+
+  inquiry = after(scan(number, street, zone), [])
+  expect inquiry.tray() is none and suggested(inquiry).has(meant)
+}
+
 test "one answer settles a letter that could be on two routes" {
   reading = scan("14", "?ill Lane", "")
   expect after(reading, []).tray() is none
