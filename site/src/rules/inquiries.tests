@@ -1,5 +1,5 @@
 import ./candidates { Addressee }
-import ./examples { scan }
+import ./examples { blotted, scan }
 import ../town/town
 
 fn after(reading: Scan, replies: [Reply]) -> Inquiry {
@@ -88,16 +88,6 @@ test "a letter with no candidates waits for the clerk to return it" {
 }
 
 type Hidden { number: u8, street: u16, zone: Bool, name: u8, day: u8 }
-
-// Each bit of `mask` blots out one character.
-fn blotted(text: Str, mask: Int) -> Text {
-  var reading = ""
-  for i, char in text.chars.list() {
-    reading.push_char(if (mask >> i) % 2 == 1 { '?' } else { char })
-  }
-
-  reading
-}
 
 // This works out the right tray from the letter as it was written, with none of the code above.
 fn true_route(door: Door, person: Str, day: Date) -> Route {
