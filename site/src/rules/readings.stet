@@ -36,11 +36,20 @@ fn fills_gaps(seen: [u8], meant: [u8]) -> Bool {
 // Whether a sender who meant `street` might have written this, by misspelling it or by calling a
 // lane a road.
 pub fn resembles(reading: Str, street: Str) -> Bool {
-  (word, _) = reading.cut(' ')
-  (street_word, _) = street.cut(' ')
-  if not is_smudged(word) and fits(word, street_word) { return true }
-  if (reading.size - street.size).abs() > most_typos { return false }
-  count_typos(reading.lower_ascii(), street.lower_ascii()) <= most_typos
+  (seen, meant) = (reading.lower_ascii(), street.lower_ascii())
+  if may_begin_with(seen, meant.cut(' ').0) { return true }
+  if (seen.size - meant.size).abs() > most_typos { return false }
+  count_typos(seen, meant) <= most_typos
+}
+
+// The space after the word may be under a gap too, if another word can follow it at once.
+fn may_begin_with(seen: [u8], word: [u8]) -> Bool {
+  if seen.size < word.size or not fills_gaps(seen[..word.size], word) { return false }
+  match seen[word.size..] {
+    [] | [' ', ..] => true
+    [first, next, ..] => first == gap and next != ' '
+    else => false
+  }
 }
 
 // This is Levenshtein's distance, except that a gap stands for any character at no cost.

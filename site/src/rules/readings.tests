@@ -14,7 +14,17 @@ test "a street resembles its misspellings, and its name with another ending" {
     expect resembles(reading, "Church Street")
   }
 
-  for reading in ["Chapel Street", "Chrh Stret", "?????? Lane"] {
+  for reading in ["Chapel Street", "Chrh Stret", "Churchill Road"] {
+    expect not resembles(reading, "Church Street")
+  }
+}
+
+test "a smudged first word may be any word of its length" {
+  for reading in ["?????? Lane", "Ch?rch St", "Church?St", "??????"] {
+    expect resembles(reading, "Church Street")
+  }
+
+  for reading in ["????? Lane", "??????? Lane", "Church?", "Cha??? Lane"] {
     expect not resembles(reading, "Church Street")
   }
 }

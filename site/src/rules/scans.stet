@@ -1,6 +1,6 @@
 // What the sorting machine made of an envelope, and which doors and days agree with that.
 import time { Date, YearMonth }
-import ./addresses { Door }
+import ./addresses { Door, HouseNumber }
 import ./readings { fits, is_smudged, resembles }
 
 // If two fields would make equally good questions, the earlier one is asked for.
@@ -42,18 +42,18 @@ pub fn Scan.fit(self, door: Door) -> Fit? {
     (true, true, true) => if @fits_exactly(door) { :exact } else { :hidden_zero }
     (true, true, false) => :wrong_zone
     (true, false, true) if resembles(@street, door.street) => :wrong_street
-    (false, true, true) => number_slip(@number, door)
+    (false, true, true) => @number_slip(door.number)
     else => none
   }
 }
 
-fn number_slip(reading: Str, door: Door) -> Fit? {
-  if 10 <= door.number <= 99 and fits(reading, "{door.number % 10}{door.number / 10}") {
+fn Scan.number_slip(self, meant: HouseNumber) -> Fit? {
+  // 10 may turn into 01, but not into 1.
+  if 10 <= meant <= 99 and @number.size >= 2 and @fits_number(meant % 10 * 10 + meant / 10) {
     return :swapped_digits
   }
 
-  written = try reading.parse_digits(10)
-  if written == door.number - 1 or written == door.number + 1 { :one_off } else { none }
+  if @fits_number(meant - 1) or @fits_number(meant + 1) { :one_off } else { none }
 }
 
 // A day may be stamped as 05 or as 5.
