@@ -14,6 +14,12 @@ test "a question that may not be the last doesn't promise to be" {
   expect prompt.lines == ["3 addresses are possible, on 3 routes. This narrows it down the most."]
 }
 
+test "a question says so if the envelope has a mistake, since reading it out may not answer it" {
+  // Under the smudge is 21, which is 21 Mill Lane or 12 Mill Road.
+  expect prompt_after(scan("2?", "Mill Road", ""), []).lines.last()
+    == "No door fits the address as it's written, so go by what the sender meant."
+}
+
 test "a door that a letter may be either written or forwarded to is counted once" {
   // The street has 32 doors, and Leo Varga's mail goes from one of them to another.
   expect prompt_after(scan("", "Market Street", "", name: "Leo Varga"), []).lines
