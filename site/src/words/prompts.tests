@@ -1,4 +1,4 @@
-import ../rules/examples { scan }
+import ../rules/examples { blotted, scan }
 import ../rules/inquiries { Reply }
 import ../rules/scans { Scan }
 import ../town/town
@@ -18,6 +18,20 @@ test "a question says so if the envelope has a mistake, since reading it out may
   // Under the smudge is 21, which is 21 Mill Lane or 12 Mill Road.
   expect prompt_after(scan("2?", "Mill Road", ""), []).lines.last()
     == "No door fits the address as it's written, so go by what the sender meant."
+}
+
+test "whenever the clerk has a choice, they're told whether any door fits the envelope" (
+  pick: u16,
+  number: u8,
+  masks: (u8, u16),
+  gives_up: Bool,
+) {
+  door = town.doors[pick % town.doors.size]
+  reading = scan(blotted("{number % 40}", masks.0), blotted(door.street, masks.1), "{door.zone}")
+  prompt = prompt_after(reading, if gives_up { [:cannot_read] } else { [] })
+  if prompt.choices.is_empty() { return }
+  expect prompt.lines.any(line => line.starts_with("No door fits"))
+    == not town.doors.any(other => reading.agrees_with(other))
 }
 
 test "a door that a letter may be either written or forwarded to is counted once" {
