@@ -84,11 +84,17 @@ fn ask(inquiry: Inquiry, question: Question) -> Prompt {
     "This narrows it down the most."
   }
 
+  var lines: List<Text> = [
+    "{count_addresses(found)} addresses are possible, on {routes_of(found).size} routes. {effect}",
+  ]
+
+  if is_contradiction(inquiry) {
+    lines.push("No door fits the address as it's written, so go by what the sender meant.")
+  }
+
   Prompt {
     title: question_title(question.field),
-    lines: [
-      "{count_addresses(found)} addresses are possible, on {routes_of(found).size} routes. {effect}",
-    ],
+    lines,
     choices: question.answers.map(answer => {
       Choice {
         label: answer_label(question.field, answer),
@@ -96,6 +102,10 @@ fn ask(inquiry: Inquiry, question: Question) -> Prompt {
       }
     }),
   }
+}
+
+fn is_contradiction(inquiry: Inquiry) -> Bool {
+  not inquiry.possible.doors.any(door => inquiry.scan.agrees_with(door))
 }
 
 fn count_addresses(found: [Candidate]) -> Int {
@@ -118,9 +128,8 @@ fn answer_label(field: Field, answer: Possible) -> Text {
 fn offer(inquiry: Inquiry, offers: [Candidate]) -> Prompt {
   claim shows_offers(result.choices, offers)
 
-  is_contradiction = not inquiry.possible.doors.any(door => inquiry.scan.agrees_with(door))
   var lines: List<Text> = [
-    if is_contradiction {
+    if is_contradiction(inquiry) {
       "No door fits the address as it's written. Each of these is one mistake away."
     } else {
       "There's nothing left to ask."
