@@ -81,6 +81,12 @@ test "forwarding isn't on offer when nobody can read the name" {
   expect inquiry.tray() is none and suggested(inquiry) == ["7 Pear Row"]
 }
 
+test "the clerk isn't asked to guess a day that the postmark lacks, so it can't earn a label" {
+  reading = scan("", "Quay Side", "4", name: "Tom Ashby", day: "")
+  expect after(reading, [:cannot_read]).stage is :offering(offers)
+    and offers.all(offer => offer.order is none)
+}
+
 test "a letter with no candidates waits for the clerk to return it" {
   reading = scan("88", "Mill Lane", "1")
   expect after(reading, [:choose(0), :cannot_read]).replies.is_empty()
