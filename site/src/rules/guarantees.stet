@@ -156,3 +156,14 @@ pub proof fn forwards_only_to_the_named(inquiry: Inquiry, person: Str, day: Date
     order.is_for(person) and order.first_day <= day <= order.last_day
   }
 }
+
+// No reply can make up for a name or a day that isn't on the envelope. Such a letter is forwarded
+// only if it would be for any name, or for any day of its month.
+pub proof fn forwards_on_no_guess(inquiry: Inquiry, person: Str, day: Date) {
+  claim if inquiry.delivery() is some(delivery) and delivery.order is some(order) {
+    (if inquiry.scan.name.is_empty() { order.is_for(person) })
+      and if inquiry.scan.day.is_empty() and inquiry.scan.is_in_month(day) {
+        order.first_day <= day <= order.last_day
+      }
+  }
+}

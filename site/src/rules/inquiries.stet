@@ -71,6 +71,9 @@ pub type Inquiry {
   claim if @stage is :asking(question) {
     is_smudged(@scan.reading(question.field)) and not @unreadable.has(question.field)
   }
+  // Nor are they asked for a name or a day that isn't there to be read.
+  claim if @stage is :asking(question) { not is_guesswork(@scan, question.field) }
+  claim every answer in @answers { not is_guesswork(@scan, answer.field) }
   // The clerk isn't left to guess while there's a smudge that's worth asking about.
   claim if @stage is :offering(_) | :picked(_) {
     has_asked_all(@directory, @scan, @possible, @unreadable)
@@ -78,6 +81,10 @@ pub type Inquiry {
   // The questions come to an end. Each reply uses up a possibility or a field, or is the last.
   claim @replies.size + most_replies(@stage, @possible, @unreadable)
     <= possible_for(@directory, @scan).size() + Field.all.size + 1
+
+spec fn is_guesswork(scan: Scan, field: Field) -> Bool {
+  field is :name | :day and scan.reading(field).is_empty()
+}
 
 spec fn has_asked_all(
   directory: Directory,
@@ -225,7 +232,9 @@ fn next_stage(directory: Directory, scan: Scan, possible: Possible, unreadable: 
   claim is_justified(result, directory, possible)
   claim result is :asking(_) | :offering(_) | :routed(_)
   claim if result is :asking(question) {
-    not unreadable.has(question.field) and is_smudged(scan.reading(question.field))
+    not unreadable.has(question.field)
+      and is_smudged(scan.reading(question.field))
+      and not is_guesswork(scan, question.field)
   }
 
   claim if result is :offering(_) { has_asked_all(directory, scan, possible, unreadable) }
