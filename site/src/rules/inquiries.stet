@@ -254,7 +254,8 @@ fn next_stage(directory: Directory, scan: Scan, possible: Possible, unreadable: 
   if routes_of(found) is [route] { return :routed(route) }
 
   // The clerk can look harder at a smudge, but can only guess at a field that was left out. So
-  // that's asked for last, and only if there are too many candidates to offer.
+  // that's asked for last, and only if there are too many candidates to offer. A name or a day is
+  // never asked for then, since the guess would decide whether the letter is forwarded.
   untried = Field.all.filter(field => not unreadable.has(field))
   smudged = untried.filter(field => scan.reading(field).has(gap))
   if best_question(directory, possible, smudged) is some(question) { return :asking(question) }
@@ -262,7 +263,8 @@ fn next_stage(directory: Directory, scan: Scan, possible: Possible, unreadable: 
   // The search is slow without this.
   prove has_asked_all(directory, scan, possible, unreadable)
 
-  missing = untried.filter(field => scan.reading(field).is_empty())
+  missing =
+    untried.filter(field => field is :street | :number | :zone and scan.reading(field).is_empty())
   if found.size > max_offers and best_question(directory, possible, missing) is some(question) {
     return :asking(question)
   }
