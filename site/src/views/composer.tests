@@ -48,6 +48,13 @@ test "a letter needs some address and a real postmark" {
   expect counts(tab) == "11 0 0 0 0 0 0"
 }
 
+test "a smear doesn't get an impossible postmark past the form" {
+  tab = open_tab("/")
+  write(tab, "Tom Ashby", "21", "Quay Side", "4")
+  tab.type("Posted on", "[3]1")
+  expect tab.is_disabled("Put it on the desk") and tab.is_visible("June has no such day.")
+}
+
 test "a draft lasts while the directory is open" {
   tab = open_tab("/")
   write(tab, "Kit", "5", "Rope", "")
