@@ -55,6 +55,17 @@ test "a smear doesn't get an impossible postmark past the form" {
   expect tab.is_disabled("Put it on the desk") and tab.is_visible("June has no such day.")
 }
 
+test "a postmark is taken just when it's a day of its month, however it's smeared" {
+  (month, length) = each((1, 31), (2, 28), (6, 30))
+  for day in 0..=99 {
+    (tens, units) = (day / 10, day % 10)
+    for ink in ["{day}", "[{day}]", "[{tens}]{units}", "{tens}[{units}]"] {
+      letter = Letter { ..letter_from(:muddled), day: ink, month }
+      expect (problem_with(letter) is none) == (1 <= day <= length)
+    }
+  }
+}
+
 test "a draft lasts while the directory is open" {
   tab = open_tab("/")
   write(tab, "Kit", "5", "Rope", "")
