@@ -5,6 +5,7 @@ import ./town_map { TownMap }
 import ../drawing/pins { highlights_for }
 import ../mail/letters { Letter }
 import ../mail/shifts { Case }
+import ../rules/scans { Scan }
 import ../words/prompts { prompt_for }
 
 table Example | title: Str         | person: Str    | number: Str | street: Str       | zone: Str | day: Str {
@@ -38,7 +39,9 @@ fn problem_with(letter: Letter) -> Text? {
     return "Give it at least a number or a street."
   }
 
-  if scan.days().any(day => scan.fits_day(day)) { return none }
+  // The postmark is judged as a person reads it, smears and all.
+  by_eye = Scan { ..scan, day: letter.spelled(:day) }
+  if by_eye.days().any(day => by_eye.fits_day(day)) { return none }
   "{time.month_names[letter.month - 1]} has no such day."
 }
 
