@@ -23,6 +23,11 @@ test "the machine never misreads what a person can see" (strokes: List<Stroke>) 
   expect written(ink).scan().name.size == seen.size and fits(written(ink).scan().name, seen)
 }
 
+test "a pasted no-break space or tab is read as the space that it looks like" {
+  expect written("Ida\u{a0}Pell").scan().name == "Ida Pell"
+  expect written("\u{a0}Ida \tPell\t").scan().name == "Ida Pell"
+}
+
 test "each field of the scan comes from the same field of the envelope" {
   letter = Letter {
     name: "K[i]t",
