@@ -36,10 +36,12 @@ pub fn Letter.ink(self, field: Field) -> Str {
   }
 }
 
-// Spaces at the ends are dropped, and several together count as one.
+// Every kind of space is a plain one. Those at the ends are dropped, and several together count as
+// one.
 pub fn marks_of(ink: Str) -> List<Mark> {
   var marks = List<Mark>(), is_smeared = false
-  for char in ink.chars {
+  for typed in ink.chars {
+    char = if typed.is_space() { ' ' } else { typed }
     match char {
       '[' => is_smeared = true
       ']' => is_smeared = false
