@@ -40,6 +40,17 @@ test "a door that a letter may be either written or forwarded to is counted once
     == ["All 31 possible addresses are on this route, so its carrier can find the door."]
 }
 
+test "a letter that's routed with no label says which order may still apply" {
+  expect prompt_after(scan("6", "Market Street", "3", name: "??? Varga"), []).lines.last()
+    == "Mail for Leo Varga at 6 Market Street (1 February to 31 July) must go on to 27 Market Street."
+
+  // This is in Lark's tray either way, but Quay Side isn't on Lark's route.
+  prompt = prompt_after(scan("21", "???y ??de", "2", name: "Tom Ashby", day: "10"), [])
+  expect prompt.title == "Routed without asking: Lark"
+  expect prompt.lines.last()
+    == "Mail for Tom Ashby at 21 Quay Side (1 March to 14 June) must go on to 12 Hill Lane."
+}
+
 test "the numbers of a whole street are given as runs" {
   labels = prompt_after(scan("", "High Street", ""), []).choices.map(choice => choice.label)
   expect labels == ["1–17 or 19–31 odd", "18–48 even", "33–63 odd or 50–64 even"]
