@@ -119,6 +119,24 @@ test "reading out the envelope is enough to reach the right tray, with no offers
   expect inquiry.delivery() is none or inquiry.delivery()?.order == order_in_force(it)
 }
 
+test "a letter that should be forwarded is never routed without a word of its new address" (
+  mail: Mail,
+  written_zone: u8?,
+  hopeless: List<Field>,
+) {
+  it = posted(mail)
+  order = order_in_force(it) else return
+  zone = if written_zone is some(n) { 1 + n % 4 } else { it.door.zone }
+  letter = Letter { ..envelope(it, mail.smears), zone: smeared("{zone}", mail.smears.zone) }
+
+  // A wrong zone may happen to fit another door, and then the true one isn't looked for.
+  if not Case(letter).inquiry.possible.doors.has(it.door) { return }
+  inquiry = sorted(it, letter, hopeless).inquiry
+  if inquiry.stage is :routed(_) {
+    expect prompt_for(inquiry).lines.any(line => line.contains(" to {order.to.address()}"))
+  }
+}
+
 test "whatever the clerk can't read, and then picks, no label is for another person or day" (
   mail: Mail,
   hopeless: List<Field>,
