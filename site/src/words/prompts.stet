@@ -188,12 +188,7 @@ fn why_nowhere(inquiry: Inquiry) -> Text {
 }
 
 fn explain_route(inquiry: Inquiry) -> List<Text> {
-  candidate = inquiry.delivery() else {
-    count = count_addresses(inquiry.suggestions())
-    all: Text = if count == 2 { "Both" } else { "All {count}" }
-    return ["{all} possible addresses are on this route, so its carrier can find the door."]
-  }
-
+  candidate = inquiry.delivery() else return leave_to_carrier(inquiry.suggestions())
   door = candidate.door
   slip = if mistake(inquiry.scan.fit(door)) is some(what) { ", assuming that {what}" } else { "" }
   if candidate.order is some(order) {
@@ -204,6 +199,17 @@ fn explain_route(inquiry: Inquiry) -> List<Text> {
   }
 
   ["It goes to {door.address()}{slip}."] + orders_passed_over(inquiry, door)
+}
+
+// The letter has no label, so the carrier is told of each order that may apply to it.
+fn leave_to_carrier(found: [Candidate]) -> List<Text> {
+  count = count_addresses(found)
+  all: Text = if count == 2 { "Both" } else { "All {count}" }
+  moves = found.filter_map(candidate => candidate.order).map(order => {
+    "Mail for {order.person} at {order.from.address()} ({period(order)}) must go on to {order.to.address()}."
+  })
+
+  ["{all} possible addresses are on this route, so its carrier can find the door."] + moves
 }
 
 fn orders_passed_over(inquiry: Inquiry, door: Door) -> List<Text> {

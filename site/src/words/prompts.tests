@@ -36,8 +36,10 @@ test "whenever the clerk has a choice, they're told whether any door fits the en
 
 test "a door that a letter may be either written or forwarded to is counted once" {
   // The street has 32 doors, and Leo Varga's mail goes from one of them to another.
-  expect prompt_after(scan("", "Market Street", "", name: "Leo Varga"), []).lines
-    == ["All 31 possible addresses are on this route, so its carrier can find the door."]
+  expect prompt_after(scan("", "Market Street", "", name: "Leo Varga"), []).lines == [
+    "All 31 possible addresses are on this route, so its carrier can find the door.",
+    "Mail for Leo Varga at 6 Market Street (1 February to 31 July) must go on to 27 Market Street.",
+  ]
 }
 
 test "a letter that's routed with no label says which order may still apply" {
