@@ -34,3 +34,26 @@ test "a save that has been tampered with can't skip a letter, and one that's rui
   tab.reload()
   expect title(tab) == "Which street is it?"
 }
+
+// In the first version of the save, the first answer for this letter was "18, 28, 38 or 48".
+const first_version = """
+  \{"bag":2,"position":1,"entries":[
+    \{"letter":\{"name":"Kit Moss","number":"[2]8","street":"High Street","zone":"","day":"07",
+      "home":\{"door":\{"number":28,"street":"High Street","zone":1,"route":"robin"}}},
+      "replies":[\{"choose":0}]},
+    \{"letter":\{"name":"Eve Yeo","number":"14","street":"[M]ill Lane","zone":"","day":"07",
+      "home":\{"door":\{"number":14,"street":"Mill Lane","zone":1,"route":"wren"}}},
+      "replies":[\{"choose":1}]}]}
+  """
+
+test "an old save's letter is asked about again if its answers have moved, and the rest are kept" {
+  tab = open_tab("/")
+  tab.store(:local, "shift", first_version)
+  tab.reload()
+  expect title(tab) == "Which house number is it?" and counts(tab) == "1 0 0 0 0 0 0"
+  tab.press("b")
+  tab.reload()
+  expect title(tab) == "That settles it: Robin"
+  tab.press("enter")
+  expect title(tab) == "That settles it: Wren"
+}
