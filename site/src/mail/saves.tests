@@ -1,3 +1,6 @@
+import crc
+import ../words/prompts { prompt_for }
+
 type Step = choose(Bool) | cannot_read | send_back | next | undo | add
 
 test "a shift is the same after it's saved and resumed" (steps: List<Step>) {
@@ -15,4 +18,34 @@ test "a shift is the same after it's saved and resumed" (steps: List<Step>) {
   }
 
   expect json.decode<Save>(json.encode(Save.of(1, shift))).resume() == shift
+}
+
+// Sums up every slip that these replies can lead to.
+fn checksum_of_slips(letter: Letter, replies: [Reply], so_far: u32) -> u32 {
+  inquiry = Case(letter, replies: replies).inquiry
+  labels = prompt_for(inquiry).choices.map(choice => choice.label)
+  var sum = crc.crc32(so_far, "{labels.join(";")}.")
+  if inquiry.stage is :asking(_) {
+    for reply in [Reply.choose(0), :choose(1), :cannot_read] {
+      sum = checksum_of_slips(letter, replies + [reply], sum)
+    }
+  }
+
+  sum
+}
+
+// If this fails, saved replies may have changed their meaning. See Entry for what to do then.
+test "the slips have the answers that this version of the save was made with" {
+  var sum: u32 = 0
+  for number in ["", "?", "?8", "2?", "21", "021"] {
+    for street in ["", "High Street", "?ill Lane", "?ill Street", "Mill Road", "Quay Side"] {
+      for zone in ["", "?", "3"] {
+        letter = Letter { name: "??? ?????", number, street, zone, day: "1?" }
+        sum = checksum_of_slips(letter, [], sum)
+      }
+    }
+  }
+
+  is_second_version = json.encode(Save.fresh(1)).contains(`"stet_version":2`)
+  expect sum == if is_second_version { 1_588_709_820 } else { 9_150_173 }
 }
