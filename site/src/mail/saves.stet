@@ -8,10 +8,27 @@ import ../rules/inquiries { Reply }
 
 pub type BagNumber = Int where it >= 1
 
+// A reply is a position on the slip. So when a change to the rules moves a slip's answers, raise
+// the version, and drop the replies that no longer mean what the clerk said.
 data Entry { letter: Letter, replies: List<Reply> = [] }
 
+pub Entry is Json {
+  version = 2
+  fn upgrade(take old: EntryV1) -> Entry {
+    Entry { letter: old.letter, replies: if old.has_moved_answers() { [] } else { old.replies } }
+  }
+}
+
+data EntryV1 { letter: Letter, replies: List<Reply> = [] }
+pub EntryV1 is Json
+
+// A number that begins with a smudge has more doors than it had. So may a clerk's own letter.
+fn EntryV1.has_moved_answers(self) -> Bool {
+  @letter.number.starts_with("[") or @letter.home is :unknown
+}
+
 pub type Save { pub readonly bag: BagNumber, position: Size, entries: List<Entry> }
-pub Save is Json
+pub Save is Json { is_saved = true }
 
 pub fn Save.fresh(bag: BagNumber) -> Save {
   Save { bag, position: 0, entries: bags.pack(bag).map(letter => Entry { letter }) }

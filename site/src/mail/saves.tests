@@ -46,6 +46,5 @@ test "the slips have the answers that this version of the save was made with" {
     }
   }
 
-  is_second_version = json.encode(Save.fresh(1)).contains(`"stet_version":2`)
-  expect sum == if is_second_version { 1_588_709_820 } else { 9_150_173 }
+  expect json.encode(Save.fresh(1)).contains(`"stet_version":2`) and sum == 1_588_709_820
 }
