@@ -42,6 +42,12 @@ test "a door that a letter may be either written or forwarded to is counted once
   ]
 }
 
+test "two candidates that lead to one door are given as that door" {
+  // This is 40 High Street, or 10 Bell Street, whose mail for her is forwarded there.
+  reading = scan("?0", "Be?? Street", "2", name: "Nora Finch", day: "16")
+  expect prompt_after(reading, [:choose(0)]).lines[0] == "Either way, it goes to 40 High Street."
+}
+
 test "a letter that's routed with no label says which order may still apply" {
   expect prompt_after(scan("6", "Market Street", "3", name: "??? Varga"), []).lines.last()
     == "Mail for Leo Varga at 6 Market Street (1 February to 31 July) must go on to 27 Market Street."
