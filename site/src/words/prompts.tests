@@ -1,3 +1,4 @@
+import ../drawing/pins { highlights_for }
 import ../rules/examples { blotted, scan }
 import ../rules/inquiries { Reply }
 import ../rules/scans { Scan }
@@ -100,4 +101,36 @@ test "a letter with nowhere to go says why" {
     == ["Mill Lane has only the numbers 1–32."]
   expect prompt_after(scan("1", "Abbey Road", ""), []).lines
     == ["The directory has no street that fits this address."]
+}
+
+// Every stage that the clerk can reach from this one by answering, truly or not.
+fn stages_from(inquiry: Inquiry) -> List<Inquiry> {
+  :asking(question) = inquiry.stage else return [inquiry]
+  replies = List.filled_by(question.answers.size, i => Reply.choose(i)) + [:cannot_read]
+  [inquiry] + replies.flat_map(reply => {
+    var next = copy inquiry
+    next.reply(reply)
+    stages_from(next)
+  })
+}
+
+test "at every stage of a mover's letter, choices differ, each has a pin, and a lone door is named" {
+  order = town.directory.orders[each(0..town.directory.orders.size)]
+  day = each("16", "1?")
+  for (number_mask, street_mask) in [(0, 0), (1, 0), (1, 12), (3, 15), (0, 0xffff)] {
+    for zone in ["", "?", "1", "2", "3", "4"] {
+      number = blotted("{order.from.number}", number_mask)
+      street = blotted(order.from.street, street_mask)
+      reading = scan(number, street, zone, name: order.person, day: day)
+      for inquiry in stages_from(Inquiry(town.directory, reading)) {
+        (prompt, shown) = (prompt_for(inquiry), highlights_for(inquiry))
+        expect Set.of(prompt.choices.map(choice => choice.label)).size == prompt.choices.size
+        if inquiry.tray() is none {
+          expect shown.pins.sum(pin => pin.label.size) == prompt.choices.size
+        } else if Set.of(shown.doors).keys() is [door] {
+          expect prompt.lines[0].contains(" to {door.address()}")
+        }
+      }
+    }
+  }
 }
