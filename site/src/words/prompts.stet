@@ -203,13 +203,17 @@ fn explain_route(inquiry: Inquiry) -> List<Text> {
 
 // The letter has no label, so the carrier is told of each order that may apply to it.
 fn leave_to_carrier(found: [Candidate]) -> List<Text> {
-  count = count_addresses(found)
-  all: Text = if count == 2 { "Both" } else { "All {count}" }
+  where_to = match count_addresses(found) {
+    1 => "Either way, it goes to {found[0].destination().address()}."
+    2 => "Both possible addresses are on this route, so its carrier can find the door."
+    count => "All {count} possible addresses are on this route, so its carrier can find the door."
+  }
+
   moves = found.filter_map(candidate => candidate.order).map(order => {
     "Mail for {order.person} at {order.from.address()} ({period(order)}) must go on to {order.to.address()}."
   })
 
-  ["{all} possible addresses are on this route, so its carrier can find the door."] + moves
+  [where_to] + moves
 }
 
 fn orders_passed_over(inquiry: Inquiry, door: Door) -> List<Text> {
