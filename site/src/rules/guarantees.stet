@@ -11,8 +11,8 @@ import ./readings { fits, is_smudged }
 import ./scans { Field, a_legible_postmark_has_one_day }
 import ./truths { Answer, Truth, some_answer_is_true }
 
-// Whatever is under its smudges, a letter that's routed without asking is never in the wrong tray,
-// and never has a forwarding label that's meant for another person or another day.
+// Whatever is under its smudges, a correctly addressed letter that's routed without asking is never
+// in the wrong tray, and never has a forwarding label that's meant for another person or day.
 pub proof fn never_misroutes(inquiry: Inquiry, door: Door, person: Str, day: Date) {
   require inquiry.directory.has(door) and inquiry.scan.agrees_with(door)
   require fits(inquiry.scan.name, person) and inquiry.scan.fits_day(day)
