@@ -1,3 +1,4 @@
+import crc
 import ./reports { outcome_of }
 import ./shifts { Case }
 import ../rules/candidates { Possible }
@@ -51,4 +52,17 @@ test "a careful clerk gets every letter right, in at most two answers" {
 
 test "a bag is the same every time, and unlike the next" {
   expect pack(7) == pack(7) and pack(7) != pack(8)
+}
+
+// Packing tries letters against the rules, so a change to those could change what's in a bag.
+test "the bags hold the letters that they always have" {
+  var sum: u32 = 0
+  for number in 1..=60 {
+    for letter in pack(number) {
+      ink = Field.all.map(field => "{letter.ink(field)}").join("|")
+      sum = crc.crc32(sum, "{ink}|{letter.note}|{letter.style}.")
+    }
+  }
+
+  expect sum == 553_329_396
 }
