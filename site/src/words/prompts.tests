@@ -88,6 +88,14 @@ test "an offer says where it would be forwarded" {
   ]
 }
 
+test "the clerk who means 7 Peat Row isn't made to pick another door" {
+  reading = scan("?", "Pea? Row", "")
+  offered = prompt_after(reading, [:cannot_read, :cannot_read]).choices[1].candidates
+  expect offered.has(Candidate { door: town.door(7, "Peat Row") })
+  expect prompt_after(reading, [:cannot_read, :cannot_read, :choose(1)]).lines
+    == ["All 9 possible addresses are on this route, so its carrier can find the door."]
+}
+
 test "the clerk is told why forwarding isn't on offer" {
   prompt = prompt_after(scan("7", "Pear Row", "1", name: "I?? Pell"), [:cannot_read])
   expect prompt.title == "Deliver it here, or send it back?"
