@@ -122,9 +122,7 @@ spec fn is_justified(stage: Stage, directory: Directory, possible: Possible) -> 
 spec fn is_fair_offer(offers: [Candidate], found: [Candidate], possible: Possible) -> Bool {
   every offer in offers { found.has(offer) and is_deliverable(possible, offer) }
     and every candidate in found {
-      if is_deliverable(possible, candidate) {
-        any offer in offers { offer.route() == candidate.route() }
-      }
+      if is_deliverable(possible, candidate) { offers.has(candidate) }
     }
 }
 
