@@ -1,5 +1,5 @@
 // What page tests share: ways to read the desk, and to work through the first bag.
-import test_tabs { BrowserTab, css }
+import test_tabs { BrowserTab, css, open_tab }
 
 pub fn title(tab: BrowserTab) -> Text { tab.texts(css(".slip h2")).join("") }
 
@@ -20,4 +20,20 @@ const right_keys = ["b", "", "b", "", "b", "b", "r", "b", "", "x b", "", "b a"]
 // Sorts letters correctly from the start, until the one with this number is on the desk.
 pub fn sort_up_to(tab: BrowserTab, number: Int) {
   for keys in right_keys[..number - 1] { press_each(tab, "{keys} enter") }
+}
+
+pub fn write(tab: BrowserTab, name: Str, number: Str, street: Str, zone: Str) {
+  tab.click("Write a letter")
+  for (label, text) in [("Name", name), ("Number", number), ("Street", street), ("Zone", zone)] {
+    tab.type(label, text)
+  }
+}
+
+// Opens the page, and puts on the desk a letter that was posted on 8 June.
+pub fn open_with(number: Str, street: Str, zone: Str, name: Str = "Kit Lowe") -> BrowserTab {
+  tab = open_tab("/")
+  write(tab, name, number, street, zone)
+  tab.type("Posted on", "08")
+  tab.click("Put it on the desk")
+  tab
 }

@@ -1,5 +1,5 @@
 import test_tabs { open_tab }
-import ./clerk { counts, press_each, sort_up_to, title }
+import ./clerk { choices, counts, press_each, sort_up_to, title }
 
 with test_tabs
 
@@ -56,4 +56,32 @@ test "an old save's letter is asked about again if its answers have moved, and t
   expect title(tab) == "That settles it: Robin"
   tab.press("enter")
   expect title(tab) == "That settles it: Wren"
+}
+
+// The second version cut long lists to six. The second offer here was 3 Pear Row, which is Wren's.
+const second_version = """
+  \{"bag":2,"position":1,"entries":[
+    \{"stet_version":2,
+      "letter":\{"name":"Kit Lowe","number":"[7]","street":"Pea? Row","zone":"","day":"08"},
+      "replies":["cannot_read","cannot_read",\{"choose":1}]},
+    \{"stet_version":2,
+      "letter":\{"name":"Kit Lowe","number":"5","street":"Bell Street","zone":"4","day":"08"},
+      "replies":[\{"choose":1}]},
+    \{"stet_version":2,
+      "letter":\{"name":"Kit Lowe","number":"[7]","street":"Pea? Row","zone":"","day":"08"},
+      "replies":["cannot_read","cannot_read","send_back"]}]}
+  """
+
+test "an old save's pick from a list that was cut short is asked for again, and nothing else is" {
+  tab = open_tab("/")
+  tab.store(:local, "shift", second_version)
+  tab.reload()
+  expect choices(tab) == ["Wren", "Heron"] and counts(tab) == "2 0 0 0 0 0 0"
+  tab.press("b")
+  tab.reload()
+  expect title(tab) == "Your choice: Heron"
+  tab.press("enter")
+  expect title(tab) == "Your choice: Gull"
+  tab.press("enter")
+  expect title(tab) == "Returned to sender"
 }

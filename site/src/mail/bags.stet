@@ -135,12 +135,14 @@ fn nearest_landmark(door: Door) -> Landmark {
 
 // Whether the letter has the trouble that was wanted, and a careful clerk could get it right.
 fn is_fair(letter: Letter, trouble: Trouble) -> Bool {
-  stage = Inquiry(town.directory, letter.scan()).stage
+  inquiry = Inquiry(town.directory, letter.scan())
+  stage = inquiry.stage
   match (trouble, letter.home) {
     (:no_such_door, _) => stage is :offering([])
     (:harmless | :misspelled, :door(door)) =>
       stage == :routed(door.route) and letter.street != door.street
-    (:contradiction, :door(door)) => stage is :offering(offers) and is_singled_out(door, offers)
+    (:contradiction, :door(door)) =>
+      stage is :offering(_) and is_singled_out(door, inquiry.suggestions())
     else => stage is :asking(_)
   }
 }

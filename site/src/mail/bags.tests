@@ -15,7 +15,8 @@ fn careful_reply(letter: Letter, inquiry: Inquiry) -> Reply {
     :offering(offers) => {
       landmark =
         Landmark.all.first_where(it => letter.note.ends_with(it.title)) else return :send_back
-      nearest = offers.min_by(it => landmark.distance_to(it.door).to_int_clamped(0, 1000))
+      nearest =
+        offers.min_by(it => landmark.distance_to(it.candidates[0].door).to_int_clamped(0, 1000))
       :choose(offers.find(nearest else return :send_back) else 0)
     }
     else => panic("the letter has its tray")

@@ -46,5 +46,5 @@ test "the slips have the answers that this version of the save was made with" {
     }
   }
 
-  expect json.encode(Save.fresh(1)).contains(`"stet_version":2`) and sum == 1_588_709_820
+  expect json.encode(Save.fresh(1)).contains(`"stet_version":3`) and sum == 3_800_197_516
 }

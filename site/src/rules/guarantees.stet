@@ -61,18 +61,22 @@ pub proof fn true_answers_lead_home(inquiry: Inquiry, truth: Truth) {
       and inquiry.delivery() == if found.size == 1 { some(right) } else { none }
   }
 
-  // If it comes to offers, the right tray is among them, and the right door leads to it.
+  // If it comes to offers, the right place is under one of them, and that one has the right tray.
   claim if was_reached
       and inquiry.stage is :offering(offers)
       and is_deliverable(inquiry.possible, right) {
-    any offer in offers { Tray.route(offer.route()) == right_tray }
+    any offer in offers {
+      offer.candidates.has(right) and Tray.route(offer.route) == right_tray
+    }
   }
 
+  // Picking the offer with the right door gives the right tray, and names no other door.
   claim if was_reached
       and inquiry.stage is :picked(pick)
-      and pick.door == truth.door
+      and any it in pick.candidates { it.door == truth.door }
       and is_deliverable(inquiry.possible, right) {
-    inquiry.tray() == right_tray and inquiry.delivery() == right
+    inquiry.tray() == right_tray
+      and inquiry.delivery() == if pick.candidates.size == 1 { some(right) } else { none }
   }
 
   // No true answer rules out the truth, so the right place is still among the candidates.
@@ -80,7 +84,7 @@ pub proof fn true_answers_lead_home(inquiry: Inquiry, truth: Truth) {
   is_a_candidate(inquiry.directory, inquiry.possible, truth.door, truth.person, truth.day)
   match inquiry.stage {
     :asking(question) => some_answer_is_true(inquiry.directory, question, inquiry.possible, truth)
-    :picked(pick) => the_door_decides(inquiry.directory, inquiry.possible, pick, truth)
+    :picked(pick) => the_door_decides(inquiry.directory, inquiry.possible, truth)
     else => {}
   }
 }
@@ -114,16 +118,17 @@ spec fn can_be_learned(inquiry: Inquiry, field: Field) -> Bool {
 }
 
 // Of the candidates at the true door, the right one is the only one that can be picked.
-proof fn the_door_decides(directory: Directory, possible: Possible, pick: Candidate, truth: Truth) {
+proof fn the_door_decides(directory: Directory, possible: Possible, truth: Truth) {
   require truth.is_among(directory, possible)
 
   spec right = truth.delivery(directory)
   claim if possible.candidates(directory) returns found {
-    if found.has(pick)
-        and pick.door == truth.door
-        and is_deliverable(possible, pick)
-        and is_deliverable(possible, right) {
-      pick == right
+    every pick in found {
+      if pick.door == truth.door
+          and is_deliverable(possible, pick)
+          and is_deliverable(possible, right) {
+        pick == right
+      }
     }
   }
 }

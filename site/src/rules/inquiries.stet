@@ -2,25 +2,24 @@
 // on the page, whatever the clerk presses.
 import time { Date }
 import ./addresses { Directory, Door, Route }
-import ./candidates { Candidate, Possible, may_be_meant, possible_for, routes_of }
+import ./candidates { Candidate, Possible, are_listed, may_be_meant, possible_for, routes_of }
+import ./offers { Offer, max_offers, offers_of, share_out }
 import ./questions { Question, best_question, is_not_worth_asking, question_about }
 import ./readings { fits, gap, is_smudged }
 import ./scans { Field, Scan }
 import ./truths { Answer, keeps_the_door }
 
-pub const max_offers = 6
-
 pub type Tray = route(Route) | returns
 
-// `choose` has the position of an answer, or of a candidate that's on offer.
+// `choose` has the position of an answer, or of an offer.
 pub type Reply = choose(Size) | cannot_read | send_back
 
 pub type Stage =
   | asking(Question)
   // No question would help. With no offers, the letter can only go back.
-  | offering(List<Candidate>)
+  | offering(List<Offer>)
   | routed(Route)
-  | picked(Candidate)
+  | picked(Offer)
   | returned
 
 pub type Inquiry {
@@ -111,24 +110,21 @@ spec fn is_justified(stage: Stage, directory: Directory, possible: Possible) -> 
   found = possible.candidates(directory)
   match stage {
     :asking(question) => question.divides(possible)
-    :offering(offers) => is_fair_offer(offers, found, possible)
+    :offering(offers) => share_out(offers, deliverable(possible, found))
     :routed(route) => not found.is_empty()
       and every candidate in found { candidate.route() == route }
-    :picked(candidate) => found.has(candidate) and is_deliverable(possible, candidate)
+    :picked(offer) => offer.is_drawn_from(deliverable(possible, found))
     :returned => true
   }
-}
-
-spec fn is_fair_offer(offers: [Candidate], found: [Candidate], possible: Possible) -> Bool {
-  every offer in offers { found.has(offer) and is_deliverable(possible, offer) }
-    and every candidate in found {
-      if is_deliverable(possible, candidate) { offers.has(candidate) }
-    }
 }
 
 // A letter isn't forwarded on a guess, not even the clerk's.
 pub fn is_deliverable(possible: Possible, candidate: Candidate) -> Bool {
   if candidate.order is some(order) { possible.is_sure_of(order) } else { true }
+}
+
+fn deliverable(possible: Possible, found: [Candidate]) -> List<Candidate> {
+  found.filter(candidate => is_deliverable(possible, candidate))
 }
 
 pub fn Inquiry.new(take directory: Frozen<Directory>, take scan: Scan) -> Inquiry {
@@ -267,25 +263,7 @@ fn next_stage(directory: Directory, scan: Scan, possible: Possible, unreadable: 
     return :asking(question)
   }
 
-  :offering(best_offers(scan, found.filter(candidate => is_deliverable(possible, candidate))))
-}
-
-// The likeliest candidates, except that every route keeps a place, so that none is out of reach.
-fn best_offers(scan: Scan, found: [Candidate]) -> List<Candidate> {
-  claim every offer in result { found.has(offer) }
-  claim every candidate in found {
-    any offer in result { offer.route() == candidate.route() }
-  }
-
-  ranked = found.sorted_by(candidate => scan.fit(candidate.door).map(fit => Int(fit)) else 0)
-  leaders = Route.all.filter_map(route => ranked.first_where(it => it.route() == route))
-  prove every candidate in ranked {
-    any leader in leaders { ranked.has(leader) and leader.route() == candidate.route() }
-  }
-
-  var others = ranked.filter(candidate => not leaders.has(candidate))
-  others.truncate(max_offers - leaders.size)
-  ranked.filter(candidate => leaders.has(candidate) or others.has(candidate))
+  :offering(offers_of(scan, deliverable(possible, found)))
 }
 
 // This is none while the letter is waiting for the clerk.
@@ -293,7 +271,7 @@ pub fn Inquiry.tray(self) -> Tray? {
   match @stage {
     :asking(_) | :offering(_) => none
     :routed(route) => :route(route)
-    :picked(candidate) => :route(candidate.route())
+    :picked(offer) => :route(offer.route)
     :returned => :returns
   }
 }
@@ -304,12 +282,16 @@ pub fn Inquiry.suggestions(self) -> List<Candidate> {
     is_real(@directory, it.door) and is_real(@directory, it.destination())
   }
 
-  match @stage {
+  suggested = match @stage {
     :asking(_) | :routed(_) => @possible.candidates(@directory)
-    :offering(offers) => offers
-    :picked(candidate) => [candidate]
+    :offering(offers) => offers.flat_map(offer => offer.candidates)
+    :picked(offer) => offer.candidates
     :returned => []
   }
+
+  prove every it in suggested { @possible.candidates(@directory).has(it) }
+  prove are_listed(@directory, suggested)
+  suggested
 }
 
 // This says again, in the brief's words, what it is for an address to be in the directory.

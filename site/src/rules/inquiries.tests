@@ -71,9 +71,17 @@ test "the likeliest explanation of a contradiction is offered first" {
   expect suggested(inquiry) == ["12 Church Street", "21 Church Street", "13 Church Street"]
 }
 
-test "a long list of offers is cut short, but keeps every route" {
-  offers = after(scan("", "", ""), [:cannot_read, :cannot_read, :cannot_read]).suggestions()
-  expect offers.size == max_offers and routes_of(offers).size == 5
+test "a long list is offered route by route, in the order of the trays, and drops nothing" {
+  inquiry = after(scan("", "", ""), [:cannot_read, :cannot_read, :cannot_read])
+  expect inquiry.stage is :offering(offers) and offers.map(offer => offer.route) == Route.all
+  expect suggested(inquiry).sorted() == town.doors.map(door => door.address()).sorted()
+}
+
+test "seven addresses that nothing more can be learned about are offered by route" {
+  inquiry = after(scan("?4", "High Street", ""), [:cannot_read, :cannot_read])
+  expect inquiry.stage is :offering(offers)
+    and offers.map(offer => (offer.route, offer.candidates.size))
+      == [(Route.wren, 2), (Route.lark, 2), (Route.robin, 3)]
 }
 
 test "forwarding isn't on offer when nobody can read the name" {
@@ -83,8 +91,8 @@ test "forwarding isn't on offer when nobody can read the name" {
 
 test "the clerk isn't asked to guess a day that the postmark lacks, so it can't earn a label" {
   reading = scan("", "Quay Side", "4", name: "Tom Ashby", day: "")
-  expect after(reading, [:cannot_read]).stage is :offering(offers)
-    and offers.all(offer => offer.order is none)
+  inquiry = after(reading, [:cannot_read])
+  expect inquiry.stage is :offering(_) and inquiry.suggestions().all(it => it.order is none)
 }
 
 test "a letter with no candidates waits for the clerk to return it" {

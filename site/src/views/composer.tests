@@ -1,14 +1,7 @@
 import test_tabs { BrowserTab, css, open_tab }
-import ../clerk { choices, counts, explanation, press_each, sort_up_to, title }
+import ../clerk { choices, counts, explanation, press_each, sort_up_to, title, write }
 
 with test_tabs
-
-fn write(tab: BrowserTab, name: Str, number: Str, street: Str, zone: Str) {
-  tab.click("Write a letter")
-  for (label, text) in [("Name", name), ("Number", number), ("Street", street), ("Zone", zone)] {
-    tab.type(label, text)
-  }
-}
 
 fn forecast(tab: BrowserTab) -> Text { tab.texts(css(".forecast strong")).join("") }
 

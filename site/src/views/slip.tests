@@ -1,5 +1,5 @@
 import test_tabs { css, open_tab }
-import ../clerk { choices, explanation, press_each, sort_up_to, title }
+import ../clerk { choices, counts, explanation, open_with, press_each, sort_up_to, title }
 
 with test_tabs
 
@@ -71,4 +71,28 @@ test "an address that contradicts itself gets offers, and one that doesn't exist
   expect explanation(tab) == "It goes to 6 Mill Road, assuming that the street is miswritten."
   press_each(tab, "enter b enter")
   expect choices(tab).is_empty() and explanation(tab) == "Quay Side has only the numbers 1–31 odd."
+}
+
+test "more than six addresses are offered by route, and a route's choice names no door" {
+  tab = open_with("[7]", "Pea? Row", "")
+  press_each(tab, "x x")
+  expect choices(tab) == ["Wren", "Heron"]
+  expect tab.texts(css(".choice small")) == ["1–9 Pear Row", "1–9 Peat Row"]
+  expect tab.count(css(".house.lit")) == 18 and tab.texts(css(".pin")) == ["A", "B"]
+  tab.press("b")
+  expect title(tab) == "Your choice: Heron" and counts(tab) == "12 0 0 0 1 0 0"
+  expect explanation(tab)
+    == "All 9 possible addresses are on this route, so its carrier can find the door."
+  expect tab.count(css(".house.lit")) == 9 and tab.count(css(".pin")) == 0
+}
+
+test "a route with only one of the addresses is offered as that address, with its label" {
+  tab = open_with("[7]", "Pea? Row", "", name: "Ida Pell")
+  press_each(tab, "x x x")
+  expect choices(tab) == ["Wren", "Heron", "7 Pear Row"]
+  expect tab.texts(css(".choice small"))
+    == ["1–6, 8 or 9 Pear Row", "1–9 Peat Row", "Zone 1. Forwarded to 9 Rope Walk"]
+  tab.press("c")
+  expect title(tab) == "Your choice: Gull" and counts(tab) == "12 0 0 0 0 1 0"
+  expect tab.texts(css(".forwarding-label")) == ["Forward to 9 Rope Walk"]
 }

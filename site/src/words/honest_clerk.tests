@@ -137,6 +137,23 @@ test "a letter that should be forwarded is never routed without a word of its ne
   }
 }
 
+test "one offer has the sender's door, and picking it names no other, and hides no order" (
+  mail: Mail,
+  hopeless: List<Field>,
+) {
+  it = posted(mail)
+  var inquiry = sorted(it, envelope(it, mail.smears), hopeless + [:street, :number]).inquiry
+  if inquiry.stage is not :offering(_) { return }
+  choices = prompt_for(inquiry).choices
+  having = choices.filter(choice => choice.candidates.any(other => other.door == it.door))
+  expect having.size == 1
+  inquiry.reply(:choose(choices.find(having[0]) else panic("it was among them")))
+  expect inquiry.delivery() is none or inquiry.delivery()?.door == it.door
+  if order_in_force(it) is some(order) {
+    expect prompt_for(inquiry).lines.any(line => line.contains(order.person))
+  }
+}
+
 test "whatever the clerk can't read, and then picks, no label is for another person or day" (
   mail: Mail,
   hopeless: List<Field>,

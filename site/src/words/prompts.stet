@@ -1,8 +1,9 @@
 // What the page says to the clerk at each stage of a letter.
-import ./phrases { either, month_name, number_list, period }
+import ./phrases { door_list, either, month_name, number_list, period }
 import ../rules/addresses { Door }
 import ../rules/candidates { Candidate, Possible, are_listed, routes_of }
 import ../rules/inquiries { Inquiry }
+import ../rules/offers { Offer }
 import ../rules/questions { Question }
 import ../rules/readings { fits, is_smudged }
 import ../rules/scans { Field, Fit }
@@ -37,8 +38,8 @@ pub fn prompt_for(inquiry: Inquiry) -> Prompt {
       },
       lines: explain_route(inquiry),
     }
-    :picked(candidate) => Prompt {
-      title: "Your choice: {candidate.route().title}",
+    :picked(pick) => Prompt {
+      title: "Your choice: {pick.route.title}",
       lines: explain_route(inquiry),
     }
     :returned => Prompt { title: "Returned to sender", lines: ["It goes on the return pile."] }
@@ -54,9 +55,14 @@ spec fn shows_answers(choices: [Choice], inquiry: Inquiry, question: Question) -
   }
 }
 
-spec fn shows_offers(choices: [Choice], offers: [Candidate]) -> Bool {
+spec fn shows_offers(choices: [Choice], offers: [Offer]) -> Bool {
   choices.size == offers.size and every i, it in offers {
-    choices[i].candidates == [it] and choices[i].label == "{it.door.number} {it.door.street}"
+    choices[i].candidates == it.candidates
+      and if it.candidates is [only] {
+        choices[i].label == "{only.door.number} {only.door.street}"
+      } else {
+        choices[i].label == it.route.title
+      }
   }
 }
 
@@ -125,7 +131,7 @@ fn answer_label(field: Field, answer: Possible) -> Text {
   }
 }
 
-fn offer(inquiry: Inquiry, offers: [Candidate]) -> Prompt {
+fn offer(inquiry: Inquiry, offers: [Offer]) -> Prompt {
   claim shows_offers(result.choices, offers)
 
   var lines: List<Text> = [
@@ -148,12 +154,25 @@ fn offer(inquiry: Inquiry, offers: [Candidate]) -> Prompt {
       "Which did the sender mean?"
     },
     lines,
-    choices: offers.map(it => Choice {
-      label: it.door.address(),
-      detail: offer_detail(inquiry, it),
-      candidates: [it],
-    }),
+    choices: offers.map(it => choice_for(inquiry, it)),
   }
+}
+
+fn choice_for(inquiry: Inquiry, it: Offer) -> Choice {
+  if it.candidates is [only] {
+    Choice { label: only.door.address(), detail: offer_detail(inquiry, only), candidates: [only] }
+  } else {
+    Choice { label: it.route.title, detail: route_detail(it.candidates), candidates: it.candidates }
+  }
+}
+
+// The clerk looks for the door that the sender meant, so a forwarded one is always spelled out.
+fn route_detail(found: [Candidate]) -> Text {
+  staying = found.filter(it => it.order is none).map(it => it.door)
+  moving = found
+    .filter_map(it => it.order)
+    .map(order => "{order.from.address()}, forwarded to {order.to.address()}")
+  (if staying.is_empty() { moving } else { [door_list(staying)] + moving }).join("; ")
 }
 
 fn offer_detail(inquiry: Inquiry, candidate: Candidate) -> Text {
@@ -188,7 +207,7 @@ fn why_nowhere(inquiry: Inquiry) -> Text {
 }
 
 fn explain_route(inquiry: Inquiry) -> List<Text> {
-  candidate = inquiry.delivery() else return leave_to_carrier(inquiry.suggestions())
+  candidate = inquiry.delivery() else return leave_to_carrier(inquiry)
   door = candidate.door
   slip = if mistake(inquiry.scan.fit(door)) is some(what) { ", assuming that {what}" } else { "" }
   if candidate.order is some(order) {
@@ -202,14 +221,19 @@ fn explain_route(inquiry: Inquiry) -> List<Text> {
 }
 
 // The letter has no label, so the carrier is told of each order that may apply to it.
-fn leave_to_carrier(found: [Candidate]) -> List<Text> {
+fn leave_to_carrier(inquiry: Inquiry) -> List<Text> {
+  found = inquiry.suggestions()
   where_to = match count_addresses(found) {
     1 => "Either way, it goes to {found[0].destination().address()}."
     2 => "Both possible addresses are on this route, so its carrier can find the door."
     count => "All {count} possible addresses are on this route, so its carrier can find the door."
   }
 
-  moves = found.filter_map(candidate => candidate.order).map(order => {
+  // An order that's in doubt is under no offer, but it may still apply to one that was picked.
+  orders = inquiry.possible.candidates(inquiry.directory)
+    .filter_map(candidate => candidate.order)
+    .filter(order => found.any(it => it.door == order.from or it.route() == order.to.route))
+  moves = orders.map(order => {
     "Mail for {order.person} at {order.from.address()} ({period(order)}) must go on to {order.to.address()}."
   })
 

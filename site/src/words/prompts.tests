@@ -1,4 +1,5 @@
 import ../drawing/pins { highlights_for }
+import ../rules/addresses { Route }
 import ../rules/examples { blotted, scan }
 import ../rules/inquiries { Reply }
 import ../rules/scans { Scan }
@@ -94,6 +95,44 @@ test "the clerk who means 7 Peat Row isn't made to pick another door" {
   expect offered.has(Candidate { door: town.door(7, "Peat Row") })
   expect prompt_after(reading, [:cannot_read, :cannot_read, :choose(1)]).lines
     == ["All 9 possible addresses are on this route, so its carrier can find the door."]
+}
+
+fn shown(prompt: Prompt) -> List<Text> { prompt.choices.map(it => "{it.label}: {it.detail}") }
+
+// The clerk can't tell anything that they're asked, and then gives these replies.
+fn prompt_after_giving_up(reading: Scan, replies: [Reply]) -> Prompt {
+  prompt_after(reading, List.filled(Field.all.size, Reply.cannot_read) + replies)
+}
+
+test "a route's choice counts its doors if they won't fit" {
+  expect shown(prompt_after_giving_up(scan("1", "", ""), [])) == [
+    "Wren: 4 doors in 4 streets",
+    "Lark: 4 doors in 4 streets",
+    "1 Market Street: Zone 3",
+    "Heron: 5 doors in 5 streets",
+    "Gull: 1 Beacon Road; 1 Rope Walk; 1 Well Street",
+  ]
+}
+
+test "a route's choice names a door that's forwarded to it, and leaves the order to the carrier" {
+  reading = scan("7", "", "", name: "Ida Pell")
+  expect shown(prompt_after_giving_up(reading, [])).last()
+    == "Gull: 7 Beacon Road; 7 Rope Walk; 7 Well Street; 7 Pear Row, forwarded to 9 Rope Walk"
+  expect prompt_after_giving_up(reading, [:choose(4)]).lines == [
+    "All 4 possible addresses are on this route, so its carrier can find the door.",
+    "Mail for Ida Pell at 7 Pear Row (1 May to 31 August) must go on to 9 Rope Walk.",
+  ]
+}
+
+test "an order that's in doubt isn't offered, but is named to the carriers at both of its ends" {
+  reading = scan("7", "", "", name: "??? Pell")
+  expect not shown(prompt_after_giving_up(reading, [])).any(it => it.contains("forwarded"))
+  is_told = List.filled_by(Route.all.size, i => {
+    prompt_after_giving_up(reading, [:choose(i)]).lines.last()
+      == "Mail for Ida Pell at 7 Pear Row (1 May to 31 August) must go on to 9 Rope Walk."
+  })
+
+  expect is_told == [true, false, false, false, true]
 }
 
 test "the clerk is told why forwarding isn't on offer" {
