@@ -1,5 +1,11 @@
 import test_tabs
 import ./clerk { choices, counts, open_with, press_each, title }
+import ./mail/letters { Letter }
+import ./mail/shifts { Case }
+import ./rules/candidates { Candidate }
+import ./rules/examples { Mistake, blotted, miswritten }
+import ./rules/inquiries { Tray }
+import ./town/town
 
 test "the clerk can get a letter out of the wrong carrier's tray, and into the right one"
     with test_tabs {
@@ -24,4 +30,47 @@ test "the clerk can return a letter that's in a route's tray, and take that back
   expect title(tab) == "Returned to sender" and counts(tab) == "12 0 0 0 0 0 1"
   tab.press("u")
   expect title(tab) == "Routed without asking: Wren" and counts(tab) == "12 1 0 0 0 0 0"
+}
+
+// Whether the keys that work at the desk lead to this tray. The clerk picks only a choice that has
+// the place where the letter belongs, and never gives up on a question.
+fn can_reach(shift: Shift, tray: Tray, right: Candidate) -> Bool {
+  inquiry = shift.cases[0].inquiry
+  if inquiry.tray() == tray { return true }
+  commands_for(shift).any(command => {
+    :reply(reply) = command.id else return false
+    if reply is :cannot_read { return false }
+    if reply is :choose(position)
+        and not prompt_for(inquiry).choices[position].candidates.has(right) {
+      return false
+    }
+
+    var next = copy shift
+    next.reply(reply)
+    can_reach(next, tray, right)
+  })
+}
+
+test "after any one mistake, under any smudges, the keys lead to the right tray, and to returns" (
+  pick: u16,
+  is_for_mover: Bool,
+  mistake: Mistake,
+  masks: (u8, u16, u8),
+) {
+  order = town.directory.orders[pick % town.directory.orders.size]
+  door = if is_for_mover { order.from } else { town.doors[pick % town.doors.size] }
+  (number, street, zone) = miswritten(door, mistake)
+  letter = Letter {
+    name: if is_for_mover { order.person } else { "Kit Lowe" },
+    number: blotted(number, masks.0),
+    street: blotted(street, masks.1),
+    zone: blotted(zone, masks.2),
+    day: "{order.last_day.day}",
+    month: order.last_day.month,
+  }
+
+  right = Candidate { door, order: if is_for_mover { order } else { none } }
+  shift = Shift([Case(letter)])
+  expect can_reach(shift, :route(right.route()), right)
+  expect can_reach(shift, :returns, right)
 }

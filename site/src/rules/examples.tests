@@ -1,4 +1,5 @@
 // Short ways for tests to write a scan.
+import ./addresses { Door }
 import ./scans { Scan }
 import ../town/town
 
@@ -14,4 +15,33 @@ pub fn blotted(text: Str, mask: Int) -> Text {
   }
 
   reading
+}
+
+pub type Ending = lane | street | st | left_off
+
+pub type Mistake =
+  | zone(u8)
+  | ending(Ending)
+  | dropped_letter(u8)
+  | wrong_letter(u8)
+  | swapped_digits
+  | one_under
+  | one_over
+
+// The number, street and zone that a sender writes, who means this door.
+pub fn miswritten(door: Door, mistake: Mistake) -> (Text, Text, Text) {
+  var number = "{door.number}", street = copy door.street, zone = "{door.zone}"
+  (word, _) = door.street.cut(' ')
+  match mistake {
+    :zone(other) => zone = "{other % 10}"
+    :ending(:left_off) => street = word
+    :ending(ending) => street = "{word} {ending.name}"
+    :dropped_letter(n) => street = street[..n % street.size] + street[n % street.size + 1..]
+    :wrong_letter(n) => street = "{street[..n % street.size]}x{street[n % street.size + 1..]}"
+    :swapped_digits => number = number.chars.list().reversed().map(digit => "{digit}").join("")
+    :one_under => number = "{door.number - 1}"
+    :one_over => number = "{door.number + 1}"
+  }
+
+  (number, street, zone)
 }

@@ -1,4 +1,4 @@
-import ./examples { blotted, scan }
+import ./examples { Mistake, blotted, miswritten, scan }
 import ../town/town
 
 test "one mistake is forgiven, and named" {
@@ -37,35 +37,6 @@ test "zeros in front of a number make no difference, and a sign makes it no numb
   expect scan("0?", "Mill Lane", "1").fit(door) is none
   expect scan("0", "Mill Lane", "1").fit(door) is none
   expect scan("+15", "Mill Lane", "1").fit(door) is none
-}
-
-type Ending = lane | street | st | left_off
-
-type Mistake =
-  | zone(u8)
-  | ending(Ending)
-  | dropped_letter(u8)
-  | wrong_letter(u8)
-  | swapped_digits
-  | one_under
-  | one_over
-
-// The number, street and zone that a sender writes, who means this door.
-fn miswritten(door: Door, mistake: Mistake) -> (Text, Text, Text) {
-  var number = "{door.number}", street = copy door.street, zone = "{door.zone}"
-  (word, _) = door.street.cut(' ')
-  match mistake {
-    :zone(other) => zone = "{other % 10}"
-    :ending(:left_off) => street = word
-    :ending(ending) => street = "{word} {ending.name}"
-    :dropped_letter(n) => street = street[..n % street.size] + street[n % street.size + 1..]
-    :wrong_letter(n) => street = "{street[..n % street.size]}x{street[n % street.size + 1..]}"
-    :swapped_digits => number = number.chars.list().reversed().map(digit => "{digit}").join("")
-    :one_under => number = "{door.number - 1}"
-    :one_over => number = "{door.number + 1}"
-  }
-
-  (number, street, zone)
 }
 
 test "one mistake is forgiven, whatever is smudged and however many zeros are in front" (
