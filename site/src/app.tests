@@ -7,7 +7,7 @@ test "keys that don't apply do nothing" {
   tab = open_tab("/")
   press_each(tab, "enter c z u")
   expect title(tab) == "Which street is it?" and tab.is_disabled("Undo")
-  press_each(tab, "b a r x")
+  press_each(tab, "b a x")
   expect title(tab) == "That settles it: Wren"
 }
 

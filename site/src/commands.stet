@@ -12,8 +12,13 @@ pub fn commands_for(shift: Shift) -> List<Command<Action>> {
   var commands = List<Command<Action>>()
   match shift.on_desk() {
     none => commands.push(Command { id: :next_bag, label: "Open the next bag", keys: "n" })
-    some(case) if case.inquiry.tray() is none => commands.append(replies_to(case.inquiry))
-    some(_) => commands.push(Command { id: :next_letter, label: "Next letter", keys: "enter" })
+    some(case) => {
+      if case.inquiry.tray() is not none {
+        commands.push(Command { id: :next_letter, label: "Next letter", keys: "enter" })
+      }
+
+      commands.append(replies_to(case.inquiry))
+    }
   }
 
   if shift.can_undo() {
@@ -34,7 +39,10 @@ fn replies_to(inquiry: Inquiry) -> List<Command<Action>> {
     commands.push(Command { id: :reply(:cannot_read), label: "Can't tell", keys: "x" })
   }
 
-  commands.push(Command { id: :reply(:send_back), label: "Return to sender", keys: "r" })
+  if inquiry.stage is not :returned {
+    commands.push(Command { id: :reply(:send_back), label: "Return to sender", keys: "r" })
+  }
+
   commands
 }
 

@@ -77,9 +77,10 @@ pub type Inquiry {
   claim if @stage is :offering(_) | :picked(_) {
     has_asked_all(@directory, @scan, @possible, @unreadable)
   }
-  // The questions come to an end. Each reply uses up a possibility or a field, or is the last.
+  // The questions come to an end. Each reply uses up a possibility or a field, or is the one pick,
+  // or returns the letter.
   claim @replies.size + most_replies(@stage, @possible, @unreadable)
-    <= possible_for(@directory, @scan).size() + Field.all.size + 1
+    <= possible_for(@directory, @scan).size() + Field.all.size + 2
 
 spec fn is_guesswork(scan: Scan, field: Field) -> Bool {
   field is :name | :day and scan.reading(field).is_empty()
@@ -100,9 +101,10 @@ spec fn has_asked_all(
 
 spec fn most_replies(stage: Stage, possible: Possible, unreadable: [Field]) -> Int {
   match stage {
-    :asking(_) => possible.size() + Field.all.count(field => not unreadable.has(field)) + 1
-    :offering(_) => 1
-    else => 0
+    :asking(_) => possible.size() + Field.all.count(field => not unreadable.has(field)) + 2
+    :offering(_) => 2
+    :routed(_) | :picked(_) => 1
+    :returned => 0
   }
 }
 
@@ -149,7 +151,8 @@ spec fn suits(reply: Reply, stage: Stage) -> Bool {
     }
     :offering(offers) =>
       reply is :send_back or (reply is :choose(position) and position < offers.size)
-    else => false
+    :routed(_) | :picked(_) => reply is :send_back
+    :returned => false
   }
 }
 
@@ -157,7 +160,7 @@ spec fn suits(reply: Reply, stage: Stage) -> Bool {
 pub fn Inquiry.reply(edit self, reply: Reply) {
   claim @scan == old @scan and @directory == old @directory
   claim @possible.is_within(old @possible)
-  claim if old @tray() is not none { identical(self, old self) }
+  claim if old @stage is :returned { identical(self, old self) }
   claim if suits(reply, old @stage) {
     @replies == old @replies + [reply]
       and most_replies(@stage, @possible, @unreadable)
@@ -190,8 +193,8 @@ pub fn Inquiry.reply(edit self, reply: Reply) {
       old @unreadable
     }
 
-  // Only the clerk returns a letter.
-  claim if old @tray() is none { (@stage is :returned) == (reply is :send_back) }
+  // Only the clerk returns a letter, and they always can.
+  claim if old @stage is not :returned { (@stage is :returned) == (reply is :send_back) }
 
   match (copy @stage, reply) {
     (:asking(question), :choose(position)) if position < question.answers.size => {
@@ -215,7 +218,7 @@ pub fn Inquiry.reply(edit self, reply: Reply) {
     }
     (:offering(offers), :choose(position)) if position < offers.size =>
       @stage = :picked(offers[position])
-    (:asking(_) | :offering(_), :send_back) => @stage = :returned
+    (:asking(_) | :offering(_) | :routed(_) | :picked(_), :send_back) => @stage = :returned
     else => return
   }
 

@@ -28,6 +28,13 @@ pub view Help(keys: [Command<Action>], on.close, on.restart) {
       "If an address contradicts itself, it offers the likeliest doors. Then look for a note on the envelope, "
       "and find the place on the map."
     </p>
+    <h3>"If the desk has it wrong"</h3>
+    <ul>
+      <li>
+        <strong>"Return to sender (R)"</strong>
+        " sends the letter back, even if it's already in a route's tray."
+      </li>
+    </ul>
     <h3>"What you can count on"</h3>
     <ul>
       <li>

@@ -23,7 +23,8 @@ pub view Slip(inquiry: Inquiry) {
       </div>
     }
     <footer>
-      if inquiry.tray() is none { <WaysOut inquiry={inquiry}/> } else { <NextButton/> }
+      if inquiry.tray() is not none { <NextButton/> }
+      if inquiry.stage is not :returned { <WaysOut inquiry={inquiry}/> }
       <button
         class="ghost end"
         aria-label="Undo"

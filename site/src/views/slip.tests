@@ -96,3 +96,13 @@ test "a route with only one of the addresses is offered as that address, with it
   expect title(tab) == "Your choice: Gull" and counts(tab) == "12 0 0 0 0 1 0"
   expect tab.texts(css(".forwarding-label")) == ["Forward to 9 Rope Walk"]
 }
+
+test "a letter that's returned from a tray loses its label, and isn't reported as unasked" {
+  tab = open_tab("/")
+  sort_up_to(tab, 4)
+  tab.click("Return to sender")
+  expect counts(tab) == "8 1 0 2 0 0 1" and tab.count(css(".forwarding-label")) == 0
+  expect not tab.is_visible("Return to sender")
+  press_each(tab, "r enter b r enter b enter r enter b enter enter x b enter enter b a enter")
+  expect tab.texts(css(".summary dd")) == ["3", "2", "12"] and counts(tab) == "0 2 1 2 1 3 3"
+}
