@@ -39,6 +39,10 @@ fn replies_to(inquiry: Inquiry) -> List<Command<Action>> {
     commands.push(Command { id: :reply(:cannot_read), label: "Can't tell", keys: "x" })
   }
 
+  if inquiry.can_look_wider() {
+    commands.push(Command { id: :reply(:look_wider), label: "Look wider", keys: "w" })
+  }
+
   if inquiry.stage is not :returned {
     commands.push(Command { id: :reply(:send_back), label: "Return to sender", keys: "r" })
   }

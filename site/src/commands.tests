@@ -1,5 +1,5 @@
-import test_tabs
-import ./clerk { choices, counts, open_with, press_each, title }
+import test_tabs { css }
+import ./clerk { choices, counts, explanation, open_with, press_each, title }
 import ./mail/letters { Letter }
 import ./mail/shifts { Case }
 import ./rules/candidates { Candidate }
@@ -25,11 +25,64 @@ test "the clerk can get a letter out of the wrong carrier's tray, and into the r
 test "the clerk can return a letter that's in a route's tray, and take that back" with test_tabs {
   tab = open_with("11", "Church Street", "3")
   expect title(tab) == "Routed without asking: Wren" and counts(tab) == "12 1 0 0 0 0 0"
+  tab.press("w")
+  expect title(tab) == "Routed without asking: Wren" and not tab.is_visible("Look wider")
   tab.press("r")
   tab.reload()
   expect title(tab) == "Returned to sender" and counts(tab) == "12 0 0 0 0 0 1"
   tab.press("u")
   expect title(tab) == "Routed without asking: Wren" and counts(tab) == "12 1 0 0 0 0 0"
+}
+
+test "a wider search is made only once, and a reload keeps it" with test_tabs {
+  tab = open_with("5", "Mill [Road]", "1")
+  expect title(tab) == "Routed without asking: Wren" and tab.is_visible("Look wider")
+  tab.click("Look wider")
+  expect title(tab) == "Which street is it?" and choices(tab) == ["Mill Lane", "Mill Road"]
+  expect tab.texts(css(".map-frame figcaption > span"))
+    == ["Wren 4–6 Mill Lane", "Heron 5 Mill Road"]
+  press_each(tab, "b w")
+  tab.reload()
+  expect counts(tab) == "12 0 0 0 1 0 0" and not tab.is_visible("Look wider")
+  expect explanation(tab)
+    == "It goes to 5 Mill Road, assuming that the zone is wrong. The search was widened to every door within one mistake."
+}
+
+test "a wider search forwards a letter, but only within the order's dates" with test_tabs {
+  tab = open_with("7", "Pea[r] Row", "3", name: "Ida Pell")
+  expect title(tab) == "Routed without asking: Heron"
+  tab.press("w")
+  tab.click(css(".choice", showing: "Pear Row"))
+  expect title(tab) == "That settles it: Gull"
+  expect tab.texts(css(".forwarding-label")) == ["Forward to 9 Rope Walk"]
+
+  tab.click("Write a letter")
+  tab.type("Posted on", "01")
+  tab.type("Month", "September")
+  tab.click("Put it on the desk")
+  tab.press("w")
+  tab.click(css(".choice", showing: "Pear Row"))
+  expect title(tab) == "That settles it: Wren" and tab.count(css(".forwarding-label")) == 0
+}
+
+test "a wider search that stays on one route leaves the letter there, and says so" with test_tabs {
+  tab = open_with("5", "Beacon Road", "4")
+  expect title(tab) == "Routed without asking: Gull"
+  tab.click("Look wider")
+  expect title(tab) == "That settles it: Gull" and counts(tab) == "12 0 0 0 0 1 0"
+  expect tab.texts(css(".map-frame figcaption > span")) == ["Gull 4–6 Beacon Road"]
+  expect explanation(tab).ends_with("The search was widened to every door within one mistake.")
+  tab.press("enter")
+  expect title(tab) == "Which street is it?"
+}
+
+test "there's no wider search if no door fits exactly, or the letter is returned" with test_tabs {
+  tab = open_with("5", "Bell Street", "4")
+  expect choices(tab) == ["5 Bell Street", "5 Well Street"] and not tab.is_visible("Look wider")
+  press_each(tab, "a enter")
+  expect tab.is_visible("Look wider")
+  press_each(tab, "r w")
+  expect title(tab) == "Returned to sender" and not tab.is_visible("Look wider")
 }
 
 // Whether the keys that work at the desk lead to this tray. The clerk picks only a choice that has

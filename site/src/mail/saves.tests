@@ -1,7 +1,7 @@
 import crc
 import ../words/prompts { prompt_for }
 
-type Step = choose(Bool) | cannot_read | send_back | next | undo | add
+type Step = choose(Bool) | cannot_read | send_back | look_wider | next | undo | add
 
 test "a shift is the same after it's saved and resumed" (steps: List<Step>) {
   var shift = Save.fresh(1).resume()
@@ -10,6 +10,7 @@ test "a shift is the same after it's saved and resumed" (steps: List<Step>) {
       :choose(is_first) => shift.reply(:choose(if is_first { 0 } else { 1 }))
       :cannot_read => shift.reply(:cannot_read)
       :send_back => shift.reply(:send_back)
+      :look_wider => shift.reply(:look_wider)
       :next => shift.take_next()
       :undo => shift.undo()
       :add =>

@@ -44,3 +44,17 @@ test "an added letter goes after one that's settled, and before one that isn't" 
 test "a shift doesn't resume past a letter that's waiting" {
   expect Shift(first_shift().cases, position: 7).position == 0
 }
+
+test "undo takes back a wider search or a return, to just where the letter was" {
+  letter = Letter { name: "Kit", number: "14", street: "?ill Lane", zone: "?", day: "8" }
+  way_out = each(Reply.look_wider, :send_back)
+  var before = Shift([Case(letter)])
+  for reply in [Reply.cannot_read, :cannot_read, :choose(1)] {
+    before.reply(reply)
+    var after = copy before
+    after.reply(way_out)
+    expect after != before
+    after.undo()
+    expect after == before
+  }
+}

@@ -42,22 +42,26 @@ pub spec fn are_listed(directory: Directory, candidates: [Candidate]) -> Bool {
   every it in candidates { directory.has(it.door) and directory.has(it.destination()) }
 }
 
-pub fn possible_for(directory: Directory, scan: Scan) -> Possible {
+// A letter's first search suspects the sender of a mistake only if no door fits exactly. The wider
+// one, which the clerk has to ask for, always does.
+pub type Search = first | wider
+
+pub fn possible_for(directory: Directory, scan: Scan, search: Search) -> Possible {
   Possible {
-    doors: doors_for(directory, scan),
+    doors: doors_for(directory, scan, search),
     names: names_for(directory, scan),
     days: scan.days(),
   }
 }
 
-// The sender is only suspected of a mistake if no door fits exactly.
-pub spec fn may_be_meant(directory: Directory, scan: Scan, door: Door) -> Bool {
+pub spec fn may_be_meant(directory: Directory, scan: Scan, search: Search, door: Door) -> Bool {
   opaque
 
   directory.has(door)
     and (scan.agrees_with(door)
       or (scan.fit(door) is not none
-        and every other: Door { not (directory.has(other) and scan.fits_exactly(other)) }))
+        and (search == :wider
+          or every other: Door { not (directory.has(other) and scan.fits_exactly(other)) })))
 }
 
 // A door that was addressed correctly may be meant, whatever is smudged, and however many zeros its
@@ -65,22 +69,34 @@ pub spec fn may_be_meant(directory: Directory, scan: Scan, door: Door) -> Bool {
 pub proof fn a_sound_address_is_kept(directory: Directory, scan: Scan, door: Door, width: Size) {
   require directory.has(door) and fits(scan.number, door.number.zero_pad(width))
   require fits(scan.street, door.street) and fits(scan.zone, "{door.zone}")
-  claim may_be_meant(directory, scan, door)
+  claim every search: Search { may_be_meant(directory, scan, search, door) }
 }
 
-fn doors_for(directory: Directory, scan: Scan) -> List<Door> {
-  claim every door: Door { result.has(door) == may_be_meant(directory, scan, door) }
+fn doors_for(directory: Directory, scan: Scan, search: Search) -> List<Door> {
+  claim every door: Door {
+    result.has(door) == may_be_meant(directory, scan, search, door)
+  }
+
   claim every door in result { directory.has(door) }
   claim every door: Door {
     if directory.has(door) and scan.agrees_with(door) { result.has(door) }
   }
 
   doors = directory.doors()
-  if doors.any(door => scan.fits_exactly(door)) {
+  if search == :first and doors.any(door => scan.fits_exactly(door)) {
     doors.filter(door => scan.agrees_with(door))
   } else {
     doors.filter(door => scan.fit(door) is not none)
   }
+}
+
+pub fn wider_search_adds_a_door(directory: Directory, scan: Scan) -> Bool {
+  claim result == any door: Door {
+    may_be_meant(directory, scan, :wider, door) and not may_be_meant(directory, scan, :first, door)
+  }
+
+  first = doors_for(directory, scan, :first)
+  doors_for(directory, scan, :wider).any(door => not first.has(door))
 }
 
 fn names_for(directory: Directory, scan: Scan) -> List<Addressee> {
@@ -200,11 +216,11 @@ pub proof fn overlooks_nothing(
 ) {
   require directory.has(door) and scan.agrees_with(door) and fits(scan.name, person)
   require day.year == scan.month.year and day.month == scan.month.month and scan.fits_day(day)
-  claim possible_for(directory, scan)
+  claim possible_for(directory, scan, :first)
     .candidates(directory)
     .has(Candidate { door, order: directory.order_for(door, person, day) })
 
-  is_a_candidate(directory, possible_for(directory, scan), door, person, day)
+  is_a_candidate(directory, possible_for(directory, scan, :first), door, person, day)
 }
 
 // The same goes for as long as its door, its name and its day are all still possible.

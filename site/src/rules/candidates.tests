@@ -2,7 +2,7 @@ import ./examples { scan }
 import ../town/town
 
 fn destinations(reading: Scan) -> List<Text> {
-  possible_for(town.directory, reading)
+  possible_for(town.directory, reading, :first)
     .candidates(town.directory)
     .map(it => it.destination().address())
 }

@@ -19,7 +19,7 @@ pub proof fn never_misroutes(inquiry: Inquiry, door: Door, person: Str, day: Dat
   require day.year == inquiry.scan.month.year and day.month == inquiry.scan.month.month
 
   // Every Inquiry began with this call, so it does return.
-  spec was_opened = possible_for(inquiry.directory, inquiry.scan) returns _
+  spec was_opened = possible_for(inquiry.directory, inquiry.scan, :first) returns _
   claim if was_opened and inquiry.replies.is_empty() and inquiry.tray() is some(tray) {
     match inquiry.directory.order_for(door, person, day) {
       some(order) => tray == :route(order.to.route)
@@ -37,7 +37,7 @@ pub proof fn never_misroutes(inquiry: Inquiry, door: Door, person: Str, day: Dat
 // True answers, one after another, lead to the right tray. The clerk may give up on any question on
 // the way, and the sender may have made a mistake.
 pub proof fn true_answers_lead_home(inquiry: Inquiry, truth: Truth) {
-  require truth.agrees_with(inquiry.directory, inquiry.scan)
+  require truth.agrees_with(inquiry.directory, inquiry.scan, inquiry.search)
   require every answer in inquiry.answers { answer.is_true(inquiry.directory, truth) }
 
   spec right = truth.delivery(inquiry.directory)
@@ -92,7 +92,8 @@ pub proof fn true_answers_lead_home(inquiry: Inquiry, truth: Truth) {
 // So the one way for true answers to miss is a letter that should be forwarded and can't be. That
 // takes a name or a day that the clerk had no chance to give.
 pub proof fn forwarding_is_within_reach(inquiry: Inquiry, truth: Truth) {
-  require truth.agrees_with(inquiry.directory, inquiry.scan) and inquiry.scan.fits_day(truth.day)
+  require truth.agrees_with(inquiry.directory, inquiry.scan, inquiry.search)
+    and inquiry.scan.fits_day(truth.day)
   require every answer in inquiry.answers { answer.is_true(inquiry.directory, truth) }
   claim if inquiry.stage is :offering(_) | :picked(_)
       and can_be_learned(inquiry, :name)
@@ -137,7 +138,7 @@ proof fn the_door_decides(directory: Directory, possible: Possible, truth: Truth
 // and postmark are clear, they're the order's name and one of the order's days.
 pub proof fn label_fits_the_envelope(inquiry: Inquiry) {
   claim if inquiry.delivery() is some(delivery) and delivery.order is some(order) {
-    may_be_meant(inquiry.directory, inquiry.scan, order.from)
+    may_be_meant(inquiry.directory, inquiry.scan, inquiry.search, order.from)
       and fits(inquiry.scan.name, order.person)
       and any day: Date {
         inquiry.scan.may_be_dated(day) and order.first_day <= day <= order.last_day

@@ -2,7 +2,10 @@
 // on the page, whatever the clerk presses.
 import time { Date }
 import ./addresses { Directory, Door, Route }
-import ./candidates { Candidate, Possible, are_listed, may_be_meant, possible_for, routes_of }
+import ./candidates {
+  Candidate, Possible, Search, are_listed, may_be_meant, possible_for, routes_of,
+  wider_search_adds_a_door,
+}
 import ./offers { Offer, max_offers, offers_of, share_out }
 import ./questions { Question, best_question, is_not_worth_asking, question_about }
 import ./readings { fits, gap, is_smudged }
@@ -12,7 +15,7 @@ import ./truths { Answer, keeps_the_door }
 pub type Tray = route(Route) | returns
 
 // `choose` has the position of an answer, or of an offer.
-pub type Reply = choose(Size) | cannot_read | send_back
+pub type Reply = choose(Size) | cannot_read | send_back | look_wider
 
 pub type Stage =
   | asking(Question)
@@ -28,13 +31,15 @@ pub type Inquiry {
   pub readonly possible: Possible,
   pub readonly stage: Stage,
   pub readonly replies: List<Reply> = [],
+  // A wider search starts afresh, so `unreadable` and `answers` go back only to the start of this.
+  pub readonly search: Search = :first,
   pub readonly unreadable: List<Field> = [],
   // The page doesn't need these, but they let a claim say that the clerk answered truly.
   pub readonly answers: List<Answer> = [],
 }
   // Only the clerk's answers rule anything out.
   claim every door: Door {
-    if may_be_meant(@directory, @scan, door)
+    if may_be_meant(@directory, @scan, @search, door)
         and every answer in @answers { answer.allows_door(door) } {
       @possible.doors.has(door)
     }
@@ -51,10 +56,12 @@ pub type Inquiry {
     }
   }
   claim @answers.size <= @replies.size
+  // Only the clerk widens the search.
+  claim (@search == :wider) == @replies.has(:look_wider)
   claim not @possible.names.is_empty() and not @possible.days.is_empty()
   // Whatever the clerk answers, nothing is possible that the envelope rules out.
   claim every door in @possible.doors { @directory.has(door) }
-  claim every door in @possible.doors { may_be_meant(@directory, @scan, door) }
+  claim every door in @possible.doors { may_be_meant(@directory, @scan, @search, door) }
   claim every name in @possible.names {
     if name is :named(person) { fits(@scan.name, person) }
   }
@@ -63,7 +70,7 @@ pub type Inquiry {
   claim is_justified(@stage, @directory, @possible)
   // Until the clerk replies, no candidate is dropped, and nothing is picked or returned.
   claim if @replies.is_empty() {
-    @possible == possible_for(@directory, @scan)
+    @possible == possible_for(@directory, @scan, :first)
       and @stage is :asking(_) | :offering(_) | :routed(_)
   }
   // The clerk isn't asked for a field that's legible, or that they've given up on.
@@ -78,9 +85,14 @@ pub type Inquiry {
     has_asked_all(@directory, @scan, @possible, @unreadable)
   }
   // The questions come to an end. Each reply uses up a possibility or a field, or is the one pick,
-  // or returns the letter.
+  // or returns the letter. Only once can they start again.
   claim @replies.size + most_replies(@stage, @possible, @unreadable)
-    <= possible_for(@directory, @scan).size() + Field.all.size + 2
+    <= replies_for(@directory, @scan, :first)
+      + if @search == :wider { replies_for(@directory, @scan, :wider) } else { 0 }
+
+spec fn replies_for(directory: Directory, scan: Scan, search: Search) -> Int {
+  possible_for(directory, scan, search).size() + Field.all.size + 2
+}
 
 spec fn is_guesswork(scan: Scan, field: Field) -> Bool {
   field is :name | :day and scan.reading(field).is_empty()
@@ -135,38 +147,53 @@ pub fn Inquiry.new(take directory: Frozen<Directory>, take scan: Scan) -> Inquir
 
   // The clerk is troubled only when the route really is in doubt.
   claim (result.stage is :routed(_))
-    == (routes_of(possible_for(directory, scan).candidates(directory)).size == 1)
+    == (routes_of(possible_for(directory, scan, :first).candidates(directory)).size == 1)
 
-  possible = possible_for(directory, scan)
+  possible = possible_for(directory, scan, :first)
   stage = next_stage(directory, scan, possible, [])
   Inquiry { directory, scan, possible, stage }
 }
 
-spec fn suits(reply: Reply, stage: Stage) -> Bool {
-  match stage {
-    :asking(question) => if reply is :choose(position) {
-      position < question.answers.size
-    } else {
-      true
-    }
-    :offering(offers) =>
-      reply is :send_back or (reply is :choose(position) and position < offers.size)
-    :routed(_) | :picked(_) => reply is :send_back
-    :returned => false
+pub fn Inquiry.can_look_wider(self) -> Bool {
+  @search == :first and @stage is not :returned and wider_search_adds_a_door(@directory, @scan)
+}
+
+spec fn Inquiry.takes(self, reply: Reply) -> Bool {
+  match (@stage, reply) {
+    (_, :look_wider) => @can_look_wider()
+    (_, :send_back) => @stage is not :returned
+    (:asking(_), :cannot_read) => true
+    (:asking(question), :choose(position)) => position < question.answers.size
+    (:offering(offers), :choose(position)) => position < offers.size
+    else => false
   }
 }
 
 // A reply that doesn't suit the stage changes nothing.
 pub fn Inquiry.reply(edit self, reply: Reply) {
+  spec starts_afresh = reply is :look_wider and old @can_look_wider()
   claim @scan == old @scan and @directory == old @directory
-  claim @possible.is_within(old @possible)
   claim if old @stage is :returned { identical(self, old self) }
-  claim if suits(reply, old @stage) {
+  claim if old @takes(reply) {
     @replies == old @replies + [reply]
-      and most_replies(@stage, @possible, @unreadable)
-        < old most_replies(@stage, @possible, @unreadable)
   } else {
     identical(self, old self)
+  }
+
+  // Every door within one mistake is possible again, as is every name and day.
+  claim if starts_afresh {
+    @search == :wider
+      and @possible == possible_for(@directory, @scan, :wider)
+      and @stage is :asking(_) | :offering(_) | :routed(_)
+      and (@stage is :routed(_)) == (routes_of(@possible.candidates(@directory)).size == 1)
+  }
+
+  claim if not starts_afresh {
+    @search == old @search and @possible.is_within(old @possible)
+  }
+
+  claim if not starts_afresh and old @takes(reply) {
+    most_replies(@stage, @possible, @unreadable) < old most_replies(@stage, @possible, @unreadable)
   }
 
   claim @answers
@@ -174,6 +201,8 @@ pub fn Inquiry.reply(edit self, reply: Reply) {
         and old @stage is :asking(question)
         and position < question.answers.size {
           old @answers + [Answer { field: question.field, chosen: question.answers[position] }]
+        } else if starts_afresh {
+          []
         } else {
           old @answers
         }
@@ -189,6 +218,8 @@ pub fn Inquiry.reply(edit self, reply: Reply) {
   claim @unreadable
     == if reply is :cannot_read and old @stage is :asking(question) {
       old @unreadable + [question.field]
+    } else if starts_afresh {
+      []
     } else {
       old @unreadable
     }
@@ -207,7 +238,10 @@ pub fn Inquiry.reply(edit self, reply: Reply) {
       }
 
       prove every door in question.answers[position].doors { @possible.doors.has(door) }
-      prove every door in question.answers[position].doors { may_be_meant(@directory, @scan, door) }
+      prove every door in question.answers[position].doors {
+        may_be_meant(@directory, @scan, @search, door)
+      }
+
       @possible = question.answers[position]
       @answers.push(Answer { field: question.field, chosen: @possible })
       @stage = next_stage(@directory, @scan, @possible, @unreadable)
@@ -219,6 +253,13 @@ pub fn Inquiry.reply(edit self, reply: Reply) {
     (:offering(offers), :choose(position)) if position < offers.size =>
       @stage = :picked(offers[position])
     (:asking(_) | :offering(_) | :routed(_) | :picked(_), :send_back) => @stage = :returned
+    (_, :look_wider) if @can_look_wider() => {
+      @search = :wider
+      @possible = possible_for(@directory, @scan, :wider)
+      @unreadable.clear()
+      @answers.clear()
+      @stage = next_stage(@directory, @scan, @possible, @unreadable)
+    }
     else => return
   }
 

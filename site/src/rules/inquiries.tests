@@ -101,6 +101,16 @@ test "a letter with no candidates waits for the clerk to return it" {
   expect after(reading, []).tray() is none and after(reading, [:send_back]).tray() == Tray.returns
 }
 
+test "a wider search forgets the answers before it, and what the clerk couldn't tell" {
+  reading = scan("14", "?ill Lane", "?")
+  earlier = each(1, 2, 3)
+  replies = [Reply.cannot_read, :cannot_read, :choose(0)][..earlier]
+  afresh = after(reading, [:look_wider])
+  expect afresh.stage is :asking(_) and suggested(afresh).has("13 Mill Lane")
+  expect after(reading, replies + [:look_wider]).stage == afresh.stage
+  expect after(reading, [:choose(0), :look_wider]).stage == afresh.stage
+}
+
 type Hidden { number: u8, street: u16, zone: Bool, name: u8, day: u8 }
 
 // This works out the right tray from the letter as it was written, with none of the code above.

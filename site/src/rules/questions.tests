@@ -4,7 +4,7 @@ import ./scans { Scan }
 import ../town/town
 
 fn ask(reading: Scan, fields: [Field] = Field.all) -> Question? {
-  best_question(town.directory, possible_for(town.directory, reading), fields)
+  best_question(town.directory, possible_for(town.directory, reading, :first), fields)
 }
 
 test "the street is asked for when the number wouldn't help" {

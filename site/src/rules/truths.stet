@@ -2,7 +2,7 @@
 // knows the truth about a letter, so only claims speak of it.
 import time { Date }
 import ./addresses { Directory, Door }
-import ./candidates { Candidate, Possible, may_be_meant }
+import ./candidates { Candidate, Possible, Search, may_be_meant }
 import ./questions { Question }
 import ./readings { fits }
 import ./scans { Field, Scan }
@@ -11,8 +11,10 @@ import ./scans { Field, Scan }
 pub data Truth { door: Door, person: Text, day: Date }
 
 // The machine didn't misread anything, though the sender may have made one mistake.
-pub spec fn Truth.agrees_with(self, directory: Directory, scan: Scan) -> Bool {
-  may_be_meant(directory, scan, @door) and fits(scan.name, @person) and scan.may_be_dated(@day)
+pub spec fn Truth.agrees_with(self, directory: Directory, scan: Scan, search: Search) -> Bool {
+  may_be_meant(directory, scan, search, @door)
+    and fits(scan.name, @person)
+    and scan.may_be_dated(@day)
 }
 
 // Where the letter belongs, and the label that it should have.

@@ -31,6 +31,10 @@ pub view Help(keys: [Command<Action>], on.close, on.restart) {
     <h3>"If the desk has it wrong"</h3>
     <ul>
       <li>
+        <strong>"Look wider (W)"</strong>
+        " starts the letter afresh, with every door that's one mistake away as well."
+      </li>
+      <li>
         <strong>"Return to sender (R)"</strong>
         " sends the letter back, even if it's already in a route's tray."
       </li>

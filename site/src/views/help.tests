@@ -1,5 +1,5 @@
 import test_tabs { css, open_tab }
-import ../clerk { counts, sort_up_to }
+import ../clerk { counts, press_each, sort_up_to }
 
 with test_tabs
 
@@ -7,7 +7,12 @@ test "the help lists the keys that work now" {
   tab = open_tab("/")
   tab.click("How it works")
   expect tab.texts(css("dl.shortcuts dt"))
-    == ["Hill Lane", "Mill Lane", "Can't tell", "Return to sender"]
+    == ["Hill Lane", "Mill Lane", "Can't tell", "Look wider", "Return to sender"]
+  press_each(tab, "escape b")
+  tab.click("How it works")
+  expect tab.texts(css("dl.shortcuts dt"))
+    == ["Next letter", "Look wider", "Return to sender", "Undo"]
+  expect tab.texts(css("li strong")) == ["Look wider (W)", "Return to sender (R)"]
 }
 
 test "starting again asks first" {

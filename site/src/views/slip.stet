@@ -67,6 +67,11 @@ view WaysOut(inquiry: Inquiry) {
       "Can't tell" <KeyCaps keys="x"/>
     </button>
   }
+  if inquiry.can_look_wider() {
+    <button aria-label="Look wider" on.click={reply_by(event, :look_wider)}>
+      "Look wider" <KeyCaps keys="w"/>
+    </button>
+  }
   <button
     aria-label="Return to sender"
     class.primary={inquiry.stage is :offering([])}

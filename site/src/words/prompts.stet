@@ -23,7 +23,7 @@ pub fn prompt_for(inquiry: Inquiry) -> Prompt {
 
   claim every choice in result.choices { are_listed(inquiry.directory, choice.candidates) }
 
-  match inquiry.stage {
+  var prompt = match inquiry.stage {
     :asking(question) => ask(inquiry, question)
     :offering([]) => Prompt {
       title: "There's nowhere to deliver this",
@@ -44,6 +44,12 @@ pub fn prompt_for(inquiry: Inquiry) -> Prompt {
     }
     :returned => Prompt { title: "Returned to sender", lines: ["It goes on the return pile."] }
   }
+
+  if inquiry.search == :wider {
+    prompt.lines.push("The search was widened to every door within one mistake.")
+  }
+
+  prompt
 }
 
 spec fn shows_answers(choices: [Choice], inquiry: Inquiry, question: Question) -> Bool {
@@ -96,6 +102,8 @@ fn ask(inquiry: Inquiry, question: Question) -> Prompt {
 
   if is_contradiction(inquiry) {
     lines.push("No door fits the address as it's written, so go by what the sender meant.")
+  } else if inquiry.search == :wider {
+    lines.push("Go by what the sender meant.")
   }
 
   Prompt {
@@ -110,8 +118,10 @@ fn ask(inquiry: Inquiry, question: Question) -> Prompt {
   }
 }
 
+// A search is only widened when some door does fit, even if an answer has since ruled it out.
 fn is_contradiction(inquiry: Inquiry) -> Bool {
-  not inquiry.possible.doors.any(door => inquiry.scan.agrees_with(door))
+  inquiry.search == :first
+    and not inquiry.possible.doors.any(door => inquiry.scan.agrees_with(door))
 }
 
 fn count_addresses(found: [Candidate]) -> Int {

@@ -36,6 +36,28 @@ test "whenever the clerk has a choice, they're told whether any door fits the en
     == not town.doors.any(other => reading.agrees_with(other))
 }
 
+test "every slip after a wider search says so, and none says that no door fits" (
+  pick: u16,
+  masks: (u8, u16, u8),
+) {
+  door = town.doors[pick % town.doors.size]
+  reading = scan(
+    blotted("{door.number}", masks.0),
+    blotted(door.street, masks.1),
+    blotted("{door.zone}", masks.2),
+  )
+
+  var widened = Inquiry(town.directory, reading)
+  if not widened.can_look_wider() { return }
+  expect not prompt_for(widened).lines.any(line => line.contains("widened"))
+  widened.reply(:look_wider)
+  for inquiry in stages_from(widened) {
+    lines = prompt_for(inquiry).lines
+    expect lines.any(line => line.contains("widened"))
+    expect not lines.any(line => line.contains("No door"))
+  }
+}
+
 test "a door that a letter may be either written or forwarded to is counted once" {
   // The street has 32 doors, and Leo Varga's mail goes from one of them to another.
   expect prompt_after(scan("", "Market Street", "", name: "Leo Varga"), []).lines == [
