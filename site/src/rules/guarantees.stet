@@ -5,7 +5,7 @@ import ./addresses { Directory, Door }
 import ./candidates {
   Candidate, Possible, is_a_candidate, may_be_meant, overlooks_nothing, possible_for,
 }
-import ./inquiries { Inquiry, Tray, is_deliverable }
+import ./inquiries { Inquiry, Tray, deliverable, is_deliverable }
 import ./questions { answers_about, max_answers }
 import ./readings { fits, is_smudged }
 import ./scans { Field, a_legible_postmark_has_one_day }
@@ -84,9 +84,27 @@ pub proof fn true_answers_lead_home(inquiry: Inquiry, truth: Truth) {
   is_a_candidate(inquiry.directory, inquiry.possible, truth.door, truth.person, truth.day)
   match inquiry.stage {
     :asking(question) => some_answer_is_true(inquiry.directory, question, inquiry.possible, truth)
-    :picked(pick) => the_door_decides(inquiry.directory, inquiry.possible, truth)
+    :offering(offers) => if was_reached and is_deliverable(inquiry.possible, right) {
+      prove deliverable(inquiry.possible, found).has(right)
+      prove any offer in offers { offer.candidates.has(right) }
+    }
+    :picked(pick) => {
+      the_door_decides(inquiry.directory, inquiry.possible, truth)
+      prove every it in pick.candidates { found.has(it) and is_deliverable(inquiry.possible, it) }
+      prove inquiry.suggestions() == pick.candidates
+    }
     else => {}
   }
+}
+
+// A door that's within one mistake of the reading is never out of reach. Either it's been looked
+// for already, or the clerk can look wider, and then no earlier answer is held against it.
+pub proof fn a_mistake_is_within_reach(inquiry: Inquiry, door: Door) {
+  require inquiry.directory.has(door) and inquiry.scan.fit(door) is not none
+  claim may_be_meant(inquiry.directory, inquiry.scan, :wider, door)
+  claim may_be_meant(inquiry.directory, inquiry.scan, inquiry.search, door)
+    or inquiry.can_look_wider()
+    or inquiry.stage is :returned
 }
 
 // So the one way for true answers to miss is a letter that should be forwarded and can't be. That

@@ -137,7 +137,7 @@ pub fn is_deliverable(possible: Possible, candidate: Candidate) -> Bool {
   if candidate.order is some(order) { possible.is_sure_of(order) } else { true }
 }
 
-fn deliverable(possible: Possible, found: [Candidate]) -> List<Candidate> {
+pub fn deliverable(possible: Possible, found: [Candidate]) -> List<Candidate> {
   found.filter(candidate => is_deliverable(possible, candidate))
 }
 
@@ -325,6 +325,8 @@ pub fn Inquiry.suggestions(self) -> List<Candidate> {
   claim every it in result {
     is_real(@directory, it.door) and is_real(@directory, it.destination())
   }
+
+  claim every it in result { @possible.candidates(@directory).has(it) }
 
   suggested = match @stage {
     :asking(_) | :routed(_) => @possible.candidates(@directory)

@@ -23,6 +23,14 @@ pub fn prompt_for(inquiry: Inquiry) -> Prompt {
 
   claim every choice in result.choices { are_listed(inquiry.directory, choice.candidates) }
 
+  prove every it in inquiry.possible.candidates(inquiry.directory) {
+    inquiry.directory.has(it.door) and inquiry.directory.has(it.destination())
+  }
+
+  prove if inquiry.stage is :offering(offers) {
+    every it in offers { are_listed(inquiry.directory, it.candidates) }
+  }
+
   var prompt = match inquiry.stage {
     :asking(question) => ask(inquiry, question)
     :offering([]) => Prompt {
