@@ -235,7 +235,6 @@ fn by_name(directory: Directory, possible: Possible) -> List<Possible> {
       }
     }
   } by {
-    prove alike[0].has(a) and alike[0].has(b)
     spec with_a = Possible { ..possible, names: [a] }
     spec with_b = Possible { ..possible, names: [b] }
     prove with_a.candidates(directory) == with_b.candidates(directory)
