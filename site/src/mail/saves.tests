@@ -37,15 +37,17 @@ fn checksum_of_slips(letter: Letter, replies: [Reply], so_far: u32) -> u32 {
 
 // If this fails, saved replies may have changed their meaning. See Entry for what to do then.
 test "the slips have the answers that this version of the save was made with" {
-  var sum: u32 = 0
+  var sum: u32 = 0, widened: u32 = 0
   for number in ["", "?", "?8", "2?", "21", "021"] {
     for street in ["", "High Street", "?ill Lane", "?ill Street", "Mill Road", "Quay Side"] {
       for zone in ["", "?", "3"] {
         letter = Letter { name: "??? ?????", number, street, zone, day: "1?" }
         sum = checksum_of_slips(letter, [], sum)
+        widened = checksum_of_slips(letter, [:look_wider], widened)
       }
     }
   }
 
   expect json.encode(Save.fresh(1)).contains(`"stet_version":3`) and sum == 3_800_197_516
+  expect widened == 618_825_187
 }

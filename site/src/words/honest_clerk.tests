@@ -98,8 +98,9 @@ fn true_labels(title: Str, labels: [Text], it: Posted) -> List<Text> {
 }
 
 // The clerk answers every question, except that they can't make out the `hopeless` fields.
-fn sorted(it: Posted, letter: Letter, hopeless: [Field]) -> Case {
-  var replies = List<Reply>(), case = Case(letter)
+fn sorted(it: Posted, letter: Letter, hopeless: [Field], looks_wider: Bool = false) -> Case {
+  var replies: List<Reply> = if looks_wider { [:look_wider] } else { [] }
+  var case = Case(letter, replies: replies)
   while case.inquiry.stage is :asking(question) {
     prompt = prompt_for(case.inquiry)
     labels = prompt.choices.map(choice => choice.label)
@@ -140,9 +141,11 @@ test "a letter that should be forwarded is never routed without a word of its ne
 test "one offer has the sender's door, and picking it names no other, and hides no order" (
   mail: Mail,
   hopeless: List<Field>,
+  looks_wider: Bool,
 ) {
   it = posted(mail)
-  var inquiry = sorted(it, envelope(it, mail.smears), hopeless + [:street, :number]).inquiry
+  letter = envelope(it, mail.smears)
+  var inquiry = sorted(it, letter, hopeless + [:street, :number], looks_wider: looks_wider).inquiry
   if inquiry.stage is not :offering(_) { return }
   choices = prompt_for(inquiry).choices
   having = choices.filter(choice => choice.candidates.any(other => other.door == it.door))
@@ -157,9 +160,10 @@ test "one offer has the sender's door, and picking it names no other, and hides 
 test "whatever the clerk can't read, and then picks, no label is for another person or day" (
   mail: Mail,
   hopeless: List<Field>,
+  looks_wider: Bool,
 ) {
   it = posted(mail)
-  case = sorted(it, envelope(it, mail.smears), hopeless)
+  case = sorted(it, envelope(it, mail.smears), hopeless, looks_wider: looks_wider)
   for position in 0..6 {
     var inquiry = copy case.inquiry
     inquiry.reply(:choose(position))
