@@ -6,7 +6,7 @@ import ./candidates {
   Candidate, Possible, Search, are_listed, may_be_meant, possible_for, routes_of,
   wider_search_adds_a_door,
 }
-import ./offers { Offer, max_offers, offers_of, share_out }
+import ./offers { Offer, are_singly_or_by_route, max_offers, offers_of, share_out }
 import ./questions { Question, best_question, is_not_worth_asking, question_about }
 import ./readings { fits, gap, is_smudged }
 import ./scans { Field, Scan }
@@ -125,6 +125,7 @@ spec fn is_justified(stage: Stage, directory: Directory, possible: Possible) -> 
   match stage {
     :asking(question) => question.divides(possible)
     :offering(offers) => share_out(offers, deliverable(possible, found))
+      and are_singly_or_by_route(offers, deliverable(possible, found))
     :routed(route) => not found.is_empty()
       and every candidate in found { candidate.route() == route }
     :picked(offer) => offer.is_drawn_from(deliverable(possible, found))

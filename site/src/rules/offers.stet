@@ -25,14 +25,17 @@ pub spec fn share_out(offers: [Offer], found: [Candidate]) -> Bool {
     }
 }
 
+pub spec fn are_singly_or_by_route(offers: [Offer], found: [Candidate]) -> Bool {
+  if found.size <= max_offers {
+    every offer in offers { offer.candidates.size == 1 }
+  } else {
+    offers.map(offer => offer.route) == routes_of(found)
+  }
+}
+
 // A few addresses are offered one by one, the likeliest first. More are offered route by route.
 pub fn offers_of(scan: Scan, found: [Candidate]) -> List<Offer> {
-  claim share_out(result, found)
-  claim if found.size <= max_offers {
-    every offer in result { offer.candidates.size == 1 }
-  } else {
-    result.map(offer => offer.route) == routes_of(found)
-  }
+  claim share_out(result, found) and are_singly_or_by_route(result, found)
 
   if found.size > max_offers {
     return routes_of(found)
