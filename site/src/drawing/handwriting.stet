@@ -59,7 +59,7 @@ fn Line.end(self) -> F64 { @x + @width * @scale }
 pub fn address_lines(letter: Letter) -> List<Line> {
   hand = hand_of(letter)
   name = hand.write(letter.name, (72.0, 168.0), address_scale, right_margin - 72.0, field: :name)
-  number = hand.write(letter.number, (100.0, 222.0), address_scale, 90.0, field: :number)
+  number = hand.write(letter.number, (100.0, 222.0), address_scale, 150.0, field: :number)
   street_x = number.end() + 20.0
   street = hand.write(
     letter.street,

@@ -64,7 +64,9 @@ fn machine_reading(ink: Str) -> Text {
   reading
 }
 
-pub fn Letter.scan(self) -> Scan {
+pub fn Letter.scan(self) -> Scan { @scan_as_written().plain() }
+
+pub fn Letter.scan_as_written(self) -> Scan {
   Scan {
     name: machine_reading(@name),
     number: machine_reading(@number),

@@ -4,7 +4,7 @@ import ./scans { Scan }
 import ../town/town
 
 pub fn scan(number: Str, street: Str, zone: Str, name: Str = "Pat Doe", day: Str = "15") -> Scan {
-  Scan { name, number, street, zone, day, month: town.date(6, 1).year_month() }
+  Scan { name, number, street, zone, day, month: town.date(6, 1).year_month() }.plain()
 }
 
 // Each bit of `mask` blots out one character.

@@ -2,12 +2,23 @@
 import time { Date, YearMonth }
 import ./addresses { Door, HouseNumber }
 import ./readings { fits, is_smudged, resembles }
+import ./short_forms { plain_name, plain_number, plain_street }
 
 // If two fields would make equally good questions, the earlier one is asked for.
 pub type Field = street | number | zone | name | day
 
 // Each text is a reading, which may have gaps. The postmark's month is always legible.
 pub data Scan { name: Text, number: Text, street: Text, zone: Text, day: Text, month: YearMonth }
+
+// The rules go by this, so that it makes no difference whether what's legible was written short.
+pub fn Scan.plain(self) -> Scan {
+  Scan {
+    ..self,
+    name: plain_name(@name),
+    number: plain_number(@number),
+    street: plain_street(@street),
+  }
+}
 
 pub fn Scan.reading(self, field: Field) -> Str {
   match field {

@@ -25,7 +25,9 @@ pub view Blotter(case: Case) {
         <p class="forwarding-label"><small>"Forward to "</small>{order.to.address()}</p>
       }
     </div>
-    <figcaption><span>"The machine read"</span><samp>{tape(inquiry.scan)}</samp></figcaption>
+    <figcaption>
+      <span>"The machine read"</span><samp>{tape(case.letter.scan_as_written())}</samp>
+    </figcaption>
   </figure>
 }
 

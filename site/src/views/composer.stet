@@ -101,7 +101,7 @@ view Fields() {
         for i, name in time.month_names key i { <option value="{i + 1}">{name}</option> }
       </select>
     </label>
-    <label>"Number" <input maxlength="7" autocomplete="off" value={edit @draft.number}/></label>
+    <label>"Number" <input maxlength="14" autocomplete="off" value={edit @draft.number}/></label>
     <label class="long">
       "Street"
       <input maxlength="30" autocomplete="off" spellcheck="false" value={edit @draft.street}/>

@@ -33,6 +33,8 @@ test "a letter needs some address and a real postmark" {
   write(tab, "Kit", "", "[]", "2")
   expect tab.is_visible("Give it at least a number or a street.")
     and tab.is_disabled("Put it on the desk")
+  tab.type("Number", ",")
+  expect tab.is_disabled("Put it on the desk")
   tab.type("Number", "5")
   tab.type("Posted on", "31")
   tab.press_in("Posted on", "enter")

@@ -1,0 +1,52 @@
+// The short ways in which people write an address. None of them is a mistake.
+import ./readings { gap }
+
+// A street's last word, with the space in front of it.
+pub table Ending | full: Str | short: Str {
+  street         | " Street" | " St"
+  road           | " Road"   | " Rd"
+  lane           | " Lane"   | " Ln"
+}
+
+const end_marks = ascii_set(",. ")
+
+// Drops any commas and full stops from the end of a reading.
+pub fn unpunctuated(reading: Str) -> Str { reading.trim_end_chars(end_marks) }
+
+// A name that's nothing but punctuation is nobody's, whereas an empty one might be anybody's.
+pub fn plain_name(reading: Str) -> Str {
+  if unpunctuated(reading).is_empty() { reading } else { unpunctuated(reading) }
+}
+
+// Reads "No. 7a," as "7". Only what's legible is dropped.
+pub fn plain_number(reading: Str) -> Str {
+  whole = unpunctuated(reading)
+  number = after(whole, "no. ") else after(whole, "no ") else whole
+  match number.bytes {
+    [.., before, letter]
+      if letter.lower_ascii() is 'a'..='z' and (before.is_digit() or before == gap) =>
+        number[..number.size - 1]
+    else => number
+  }
+}
+
+fn after(reading: Str, prefix: Str) -> Str? {
+  if reading.first_bytes(prefix.size).lower_ascii() == prefix {
+    reading[prefix.size..]
+  } else {
+    none
+  }
+}
+
+// Reads "Mill Rd." as "Mill Road", if its last word is legible.
+pub fn plain_street(reading: Str) -> Text {
+  street = unpunctuated(reading)
+  for ending in Ending.all {
+    tail = street.last_bytes(ending.short.size)
+    if tail.lower_ascii() == ending.short.lower_ascii() {
+      return street[..street.size - tail.size] + ending.full
+    }
+  }
+
+  street
+}
