@@ -68,7 +68,7 @@ pub spec fn may_be_meant(directory: Directory, scan: Scan, search: Search, door:
 // number was written with.
 pub proof fn a_sound_address_is_kept(directory: Directory, scan: Scan, door: Door, width: Size) {
   require directory.has(door) and fits(scan.number, door.number.zero_pad(width))
-  require fits(scan.street, door.street) and fits(scan.zone, "{door.zone}")
+  require scan.fits_street(door.street) and fits(scan.zone, "{door.zone}")
   claim every search: Search { may_be_meant(directory, scan, search, door) }
 }
 

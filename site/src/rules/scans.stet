@@ -2,7 +2,7 @@
 import time { Date, YearMonth }
 import ./addresses { Door, HouseNumber }
 import ./readings { fits, is_smudged, resembles }
-import ./short_forms { plain_name, plain_number, plain_street }
+import ./short_forms { hidden_spellings, plain_name, plain_number, plain_street }
 
 // If two fields would make equally good questions, the earlier one is asked for.
 pub type Field = street | number | zone | name | day
@@ -37,9 +37,19 @@ pub type Fit = exact | wrong_zone | wrong_street | swapped_digits | one_off | hi
 // A house number may be written with zeros in front, as in 07.
 pub fn Scan.fits_number(self, number: Int) -> Bool { fits(@number, number.zero_pad(@number.size)) }
 
+// A smudge may hide a last word that's written short.
+pub fn Scan.fits_street(self, street: Str) -> Bool {
+  fits(@street, street) or hidden_spellings(@street).any(spelling => fits(spelling, street))
+}
+
+pub fn Scan.resembles_street(self, street: Str) -> Bool {
+  resembles(@street, street)
+    or hidden_spellings(@street).any(spelling => resembles(spelling, street))
+}
+
 // Whether all that's legible agrees with the door, so that the sender needn't have made a mistake.
 pub fn Scan.agrees_with(self, door: Door) -> Bool {
-  @fits_number(door.number) and fits(@street, door.street) and fits(@zone, "{door.zone}")
+  @fits_number(door.number) and @fits_street(door.street) and fits(@zone, "{door.zone}")
 }
 
 // A zero in front is rare, so one that can't be seen doesn't make an exact fit.
@@ -49,10 +59,10 @@ pub fn Scan.fits_exactly(self, door: Door) -> Bool {
 
 // This is none if it would take more than one mistake to explain the door.
 pub fn Scan.fit(self, door: Door) -> Fit? {
-  match (@fits_number(door.number), fits(@street, door.street), fits(@zone, "{door.zone}")) {
+  match (@fits_number(door.number), @fits_street(door.street), fits(@zone, "{door.zone}")) {
     (true, true, true) => if @fits_exactly(door) { :exact } else { :hidden_zero }
     (true, true, false) => :wrong_zone
-    (true, false, true) if resembles(@street, door.street) => :wrong_street
+    (true, false, true) if @resembles_street(door.street) => :wrong_street
     (false, true, true) => @number_slip(door.number)
     else => none
   }

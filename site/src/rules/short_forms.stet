@@ -1,11 +1,11 @@
 // The short ways in which people write an address. None of them is a mistake.
-import ./readings { gap }
+import ./readings { fits, gap }
 
 // A street's last word, with the space in front of it.
-pub table Ending | full: Str | short: Str {
-  street         | " Street" | " St"
-  road           | " Road"   | " Rd"
-  lane           | " Lane"   | " Ln"
+pub table Ending | full: Str | short: Str | dotted: Str {
+  street         | " Street" | " St"      | " St."
+  road           | " Road"   | " Rd"      | " Rd."
+  lane           | " Lane"   | " Ln"      | " Ln."
 }
 
 const end_marks = ascii_set(",. ")
@@ -49,4 +49,22 @@ pub fn plain_street(reading: Str) -> Text {
   }
 
   street
+}
+
+// The reading in full, for each short last word that its smudges may hide. So "Mill R?" gives
+// "Mill Road", and "Mill???" gives that and two more.
+pub fn hidden_spellings(reading: Str) -> List<Text> {
+  var spellings = List<Text>()
+  if not reading.has(gap) { return spellings }
+  for ending in Ending.all {
+    for short in [ending.short, ending.dotted] {
+      tail = reading.last_bytes(short.size)
+      head = reading[..reading.size - tail.size]
+      if not head.is_empty() and not head.ends_with(" ") and fits(tail, short) {
+        spellings.push(head + ending.full)
+      }
+    }
+  }
+
+  spellings
 }

@@ -1,5 +1,5 @@
 import ./candidates { Search, possible_for }
-import ./examples { Mistake, miswritten, scan }
+import ./examples { Mistake, blotted, miswritten, scan }
 import ../town/town
 
 test "a number may have No. in front and one letter behind" {
@@ -66,4 +66,31 @@ test "a legible address has the same doors written short or in full, mistaken or
   (short, full) = (scan(short_number, short_street, zone), scan(number, street, zone))
   expect possible_for(town.directory, short, search) == possible_for(town.directory, full, search)
   expect short.fit(door) == full.fit(door) and short.fit(door) is not none
+}
+
+test "a smudge may hide any part of a short last word, or the space in front of it" {
+  expect hidden_spellings("Mill R?") == ["Mill Road"]
+    and hidden_spellings("Mill Ln?") == ["Mill Lane"]
+  for reading in ["Mill ??", "Mill ???", "Mill???"] {
+    expect ["Mill Street", "Mill Road", "Mill Lane"].all(it => hidden_spellings(reading).has(it))
+  }
+
+  for reading in ["", "Mill Road", "Mill ?", "Mill ?x", "Mill ?oad", "???", "?éé"] {
+    expect hidden_spellings(reading).is_empty()
+  }
+}
+
+test "smudges never rule out the door of a short address, or add a mistake to it" (
+  pick: u16,
+  mistake: Mistake?,
+  style: Style,
+  mask: u16,
+) {
+  door = town.doors[pick % town.doors.size]
+  (number, street, zone) = miswritten(door, mistake else :zone(u8(door.zone)))
+  (short_number, short_street) = written_short(number, street, Style { ..style, has_commas: false })
+  reading =
+    scan(short_number, blotted(short_street, mask) + if style.has_commas { "," } else { "" }, zone)
+  expect reading.fit(door) is not none
+  expect mistake is not none or reading.fit(door) == :exact
 }

@@ -131,3 +131,11 @@ test "a number's No., letter and comma stay on the envelope, and off the slip" {
 test "a smudge isn't taken for a number's letter" {
   expect title(open_with("7?", "Pear Row", "1")) == "There's nowhere to deliver this"
 }
+
+test "a smudge may hide a short last word, or the street that it belongs to" {
+  tab = open_with("5", "Mill [Rd]", "")
+  expect title(tab) == "Which street is it?" and choices(tab) == ["Mill Lane", "Mill Road"]
+  bell = open_with("3", "[B]ell St", "3")
+  expect title(bell) == "Routed without asking: Heron"
+  expect explanation(bell) == "It goes to 3 Bell Street."
+}

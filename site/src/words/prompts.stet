@@ -5,7 +5,7 @@ import ../rules/candidates { Candidate, Possible, are_listed, routes_of }
 import ../rules/inquiries { Inquiry }
 import ../rules/offers { Offer }
 import ../rules/questions { Question }
-import ../rules/readings { fits, is_smudged }
+import ../rules/readings { is_smudged }
 import ../rules/scans { Field, Fit }
 
 // One of the things that the clerk can press a key for, and the candidates that it would leave.
@@ -215,7 +215,7 @@ fn why_nowhere(inquiry: Inquiry) -> Text {
   }
 
   scan = inquiry.scan
-  doors = inquiry.directory.doors().filter(door => fits(scan.street, door.street))
+  doors = inquiry.directory.doors().filter(door => scan.fits_street(door.street))
   first = doors.first() else return "The directory has no street that fits this address."
   if is_smudged(scan.street) or doors.any(door => scan.fits_number(door.number)) {
     return "No door in the directory is within one mistake of this address."

@@ -168,6 +168,10 @@ test "a letter with nowhere to go says why" {
     == ["Mill Lane has only the numbers 1–32."]
   expect prompt_after(scan("088", "Mill Lane", "", name: "I?? Pell", day: "??"), []).lines
     == ["Mill Lane has only the numbers 1–32."]
+  expect prompt_after(scan("No. 88", "Mill Ln.", ""), []).lines
+    == ["Mill Lane has only the numbers 1–32."]
+  expect prompt_after(scan("88", "Mill L?", ""), []).lines
+    == ["No door in the directory is within one mistake of this address."]
   expect prompt_after(scan("1", "Abbey Road", ""), []).lines
     == ["The directory has no street that fits this address."]
 }
