@@ -103,13 +103,13 @@ fn soak(edit rng: Rng, edit letter: Letter) {
 // A letter to a door that someone has left. It may be for a relative who's still there.
 fn for_old_address(edit rng: Rng, trouble: Trouble) -> Letter {
   order = one_of(edit rng, town.directory.orders)
-  mover = first_word(order.person)
-  surname = order.person[mover.size..]
+  mover = order.person.first_name
+  surname = order.person.surname
   relative = one_of(edit rng, first_names.filter(name => name.size == mover.size))
   given: Text = if trouble == :smeared_name and rng.chance(0.4) { relative } else { mover }
-  var letter = addressed(edit rng, given + surname, order.from)
+  var letter = addressed(edit rng, "{given} {surname}", order.from)
   if trouble == :smeared_name {
-    letter.name = "[{given}]{surname}"
+    letter.name = "[{given}] {surname}"
   } else {
     letter.day = smear(edit rng, letter.day, 2)
   }

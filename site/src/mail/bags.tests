@@ -31,7 +31,7 @@ fn reads_as(letter: Letter, field: Field, answer: Possible) -> Bool {
     :zone => answer.doors.any(door => "{door.zone}" == seen)
     :day => answer.days.any(day => Int(day.day) == seen.to_int())
     :name => {
-      has_moved = town.directory.orders.any(order => order.person == seen)
+      has_moved = town.directory.orders.any(order => order.person.untitled() == seen)
       answer.names.has(if has_moved { :named(seen) } else { :someone_else })
     }
   }

@@ -1,5 +1,7 @@
-// What the post office knows: which doors there are, who carries to them, and who has moved.
+// What the post office knows: which doors there are, who carries to them, and who has moved
+// or stayed.
 import time { Date }
+import ./people { Person }
 
 pub table Route | title: Str {
   wren          | "Wren"
@@ -58,22 +60,25 @@ fn Stretch.overlaps(self, other: Stretch) -> Bool {
   @street == other.street and @side == other.side and @first <= other.last and other.first <= @last
 }
 
+pub data Resident { person: Person, door: Door }
+
 // One person's mail is sent on from one door to another. Both of the days are included.
-pub data Order { person: Text, from: Door, to: Door, first_day: Date, last_day: Date }
+pub data Order { person: Person, from: Door, to: Door, first_day: Date, last_day: Date }
 
 pub fn Order.is_for(self, person: Str) -> Bool {
   // The whole name has to match, and only its capitals may differ.
   claim result
-    == (@person.size == person.size
-      and every i in 0..person.size { @person[i].lower_ascii() == person[i].lower_ascii() })
+    == (@person.untitled().size == person.size and every i in 0..person.size {
+      @person.untitled()[i].lower_ascii() == person[i].lower_ascii()
+    })
 
-  @person.lower_ascii() == person.lower_ascii()
+  @person.untitled().lower_ascii() == person.lower_ascii()
 }
 
 pub fn Order.covers(self, day: Date) -> Bool { @first_day <= day <= @last_day }
 
 fn Order.clashes_with(self, other: Order) -> Bool {
-  @is_for(other.person) and @first_day <= other.last_day and other.first_day <= @last_day
+  @is_for(other.person.untitled()) and @first_day <= other.last_day and other.first_day <= @last_day
 }
 
 pub fn is_listed(stretches: [Stretch], door: Door) -> Bool {
@@ -82,7 +87,11 @@ pub fn is_listed(stretches: [Stretch], door: Door) -> Bool {
 
 pub type Flaw = overlapping_stretches | unknown_door | clashing_orders
 
-pub type Directory { pub readonly stretches: List<Stretch>, pub readonly orders: List<Order> }
+pub type Directory {
+  pub readonly stretches: List<Stretch>,
+  pub readonly orders: List<Order>,
+  pub readonly stayers: List<Resident>,
+}
   // No address is on two routes.
   claim every a in @stretches {
     every b in @stretches { a == b or not a.overlaps(b) }
@@ -96,8 +105,14 @@ pub type Directory { pub readonly stretches: List<Stretch>, pub readonly orders:
     every b in @orders { a == b or not a.clashes_with(b) }
   }
 
-pub fn Directory.new(take stretches: List<Stretch>, take orders: List<Order>) -> Directory {
-  claim if succeeds { result.stretches == stretches and result.orders == orders }
+pub fn Directory.new(
+  take stretches: List<Stretch>,
+  take orders: List<Order>,
+  take stayers: List<Resident> = [],
+) -> Directory {
+  claim if succeeds {
+    result.stretches == stretches and result.orders == orders and result.stayers == stayers
+  }
 
   if stretches.any(a => stretches.any(b => a != b and a.overlaps(b))) {
     fail Flaw.overlapping_stretches
@@ -107,8 +122,9 @@ pub fn Directory.new(take stretches: List<Stretch>, take orders: List<Order>) ->
     fail Flaw.unknown_door
   }
 
+  if not stayers.all(stayer => is_listed(stretches, stayer.door)) { fail Flaw.unknown_door }
   if orders.any(a => orders.any(b => a != b and a.clashes_with(b))) { fail Flaw.clashing_orders }
-  Directory { stretches, orders }
+  Directory { stretches, orders, stayers }
 }
 
 pub fn Directory.has(self, door: Door) -> Bool { is_listed(@stretches, door) }

@@ -30,6 +30,10 @@ test "an order can't lead to a door that doesn't exist" {
   expect Directory([mill_lane], [town.directory.orders[0]]) fails Flaw.unknown_door
 }
 
+test "nobody can stay at a door that doesn't exist" {
+  expect Directory([mill_lane], [], stayers: town.directory.stayers) fails Flaw.unknown_door
+}
+
 test "nobody can have two orders on one day" {
   first = town.directory.orders[0]
   onward = Order { ..first, from: first.to, to: first.from, first_day: first.last_day }
@@ -46,9 +50,9 @@ test "someone may move again the day after their order ends, and each day has it
   }
 
   directory = Directory(town.directory.stretches, [first, second])
-  expect directory.order_for(first.from, first.person, town.date(8, 31)) == first
-  expect directory.order_for(first.from, first.person, town.date(9, 1)) == second
-  expect directory.order_for(first.from, first.person, town.date(9, 2)) is none
+  expect directory.order_for(first.from, first.person.untitled(), town.date(8, 31)) == first
+  expect directory.order_for(first.from, first.person.untitled(), town.date(9, 1)) == second
+  expect directory.order_for(first.from, first.person.untitled(), town.date(9, 2)) is none
 }
 
 test "an order is for one person at one door, from its first day to its last" {
@@ -62,5 +66,5 @@ test "an order is for one person at one door, from its first day to its last" {
 
 test "capitals make no difference to a name" {
   order = town.directory.order_for(town.door(7, "Pear Row"), "IDA PELL", town.date(6, 1))
-  expect order?.person == "Ida Pell"
+  expect order?.person.name() == "Mrs Ida Pell"
 }

@@ -113,8 +113,8 @@ fn names_for(directory: Directory, scan: Scan) -> List<Addressee> {
   }
 
   if not is_smudged(scan.name) { return [:named(scan.name)] }
-  movers = directory.orders.filter(order => fits(scan.name, order.person))
-  movers.map(order => Addressee.named(order.person)) + [:someone_else]
+  movers = directory.orders.filter(order => fits(scan.name, order.person.untitled()))
+  movers.map(order => Addressee.named(order.person.untitled())) + [:someone_else]
 }
 
 pub fn Addressee.has_order(self, order: Order) -> Bool {

@@ -157,7 +157,7 @@ proof fn the_door_decides(directory: Directory, possible: Possible, truth: Truth
 pub proof fn label_fits_the_envelope(inquiry: Inquiry) {
   claim if inquiry.delivery() is some(delivery) and delivery.order is some(order) {
     may_be_meant(inquiry.directory, inquiry.scan, inquiry.search, order.from)
-      and fits(inquiry.scan.name, order.person)
+      and fits(inquiry.scan.name, order.person.untitled())
       and any day: Date {
         inquiry.scan.may_be_dated(day) and order.first_day <= day <= order.last_day
       }

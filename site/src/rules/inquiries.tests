@@ -117,7 +117,9 @@ type Hidden { number: u8, street: u16, zone: Bool, name: u8, day: u8 }
 fn true_route(door: Door, person: Str, day: Date) -> Route {
   for order in town.directory.orders {
     is_in_force = order.first_day.day_number() <= day.day_number() <= order.last_day.day_number()
-    if order.from == door and order.person == person and is_in_force { return order.to.route }
+    if order.from == door and order.person.untitled() == person and is_in_force {
+      return order.to.route
+    }
   }
 
   door.route
@@ -133,7 +135,7 @@ test "a clerk who answers truly always reaches the right tray" (
   (doors, orders) = (town.directory.doors(), town.directory.orders)
   order = orders[pick % orders.size]
   door = if is_old_address { order.from } else { doors[pick % doors.size] }
-  person: Text = if is_mover { order.person } else { "Pat Doe" }
+  person: Text = if is_mover { order.person.untitled() } else { "Pat Doe" }
   day = town.date(6, 1 + day_pick % 30)
   reading = scan(
     blotted("{door.number}", hidden.number),

@@ -2,8 +2,9 @@
 // attention to its postal zones.
 import time { Date }
 import ../rules/addresses {
-  Directory, Door, HouseNumber, Order, Route, Stretch, find_door, side_of,
+  Directory, Door, HouseNumber, Order, Resident, Route, Stretch, find_door, side_of,
 }
+import ../rules/people { Person, Title }
 
 pub const name = "Tidewell"
 pub const year = 1962
@@ -41,21 +42,39 @@ const stretches: List<Stretch> = both_sides("Beacon Road", 1, 12, 4, :gull)
   + one_side("Station Road", 26, 36, 3, :heron)
   + both_sides("Well Street", 1, 12, 4, :gull)
 
+const ida = person(:mrs, "Ida", "Pell")
+const tom = person(:mr, "Tom", "Ashby")
+const nora = person(:miss, "Nora", "Finch")
+const hugh = person(:mr, "Hugh", "Marsh")
+const ada = person(:miss, "Ada", "Quill")
+const ava = person(:miss, "Ava", "Quill")
+const leo = person(:mr, "Leo", "Varga")
+const may = person(:mrs, "May", "Okafor")
+const sam = person(:mr, "Sam", "Tully")
+
 const orders: List<Order> = [
-  order("Ida Pell", door(7, "Pear Row"), door(9, "Rope Walk"), date(5, 1), date(8, 31)),
-  order("Tom Ashby", door(21, "Quay Side"), door(12, "Hill Lane"), date(3, 1), date(6, 14)),
-  order("Nora Finch", door(10, "Bell Street"), door(40, "High Street"), date(6, 16), date(9, 30)),
-  order("Hugh Marsh", door(26, "Mill Lane"), door(5, "Peat Row"), date(6, 4), date(6, 24)),
-  order("Ada Quill", door(55, "High Street"), door(8, "Rose Walk"), date(4, 9), date(7, 8)),
-  order("Ava Quill", door(55, "High Street"), door(4, "Well Street"), date(6, 12), date(12, 31)),
-  order("Leo Varga", door(6, "Market Street"), door(27, "Market Street"), date(2, 1), date(7, 31)),
-  order("May Okafor", door(3, "Beacon Road"), door(6, "Church Street"), date(1, 15), date(6, 17)),
-  order("Sam Tully", door(8, "Chapel Street"), door(11, "Mill Road"), date(6, 25), date(10, 31)),
+  order(ida, door(7, "Pear Row"), door(9, "Rope Walk"), date(5, 1), date(8, 31)),
+  order(tom, door(21, "Quay Side"), door(12, "Hill Lane"), date(3, 1), date(6, 14)),
+  order(nora, door(10, "Bell Street"), door(40, "High Street"), date(6, 16), date(9, 30)),
+  order(hugh, door(26, "Mill Lane"), door(5, "Peat Row"), date(6, 4), date(6, 24)),
+  order(ada, door(55, "High Street"), door(8, "Rose Walk"), date(4, 9), date(7, 8)),
+  order(ava, door(55, "High Street"), door(4, "Well Street"), date(6, 12), date(12, 31)),
+  order(leo, door(6, "Market Street"), door(27, "Market Street"), date(2, 1), date(7, 31)),
+  order(may, door(3, "Beacon Road"), door(6, "Church Street"), date(1, 15), date(6, 17)),
+  order(sam, door(8, "Chapel Street"), door(11, "Mill Road"), date(6, 25), date(10, 31)),
 ]
 
-pub const directory: Frozen<Directory> = Frozen.of(Directory(stretches, orders) catch _ {
-  panic("Tidewell's directory contradicts itself")
-})
+const stayers: List<Resident> = [
+  Resident { person: person(:mr, "Ivo", "Pell"), door: door(7, "Pear Row") },
+  Resident { person: person(:mrs, "Joan", "Ashby"), door: door(21, "Quay Side") },
+  Resident { person: person(:mr, "Sid", "Tully"), door: door(8, "Chapel Street") },
+]
+
+pub const directory: Frozen<Directory> = Frozen.of(
+  Directory(stretches, orders, stayers: stayers) catch _ {
+    panic("Tidewell's directory contradicts itself")
+  }
+)
 
 pub const doors = directory.doors()
 
@@ -68,8 +87,12 @@ pub fn date(month: Int, day: Int) -> Date {
   Date.of(year, month, day) else panic("the year has no such day")
 }
 
-fn order(person: Str, from: Door, to: Door, first_day: Date, last_day: Date) -> Order {
-  Order { person, from, to, first_day, last_day }
+fn person(title: Title, first_name: Str, surname: Str) -> Person {
+  Person { title, first_name, surname }
+}
+
+fn order(mover: Person, from: Door, to: Door, first_day: Date, last_day: Date) -> Order {
+  Order { person: mover, from, to, first_day, last_day }
 }
 
 fn one_side(

@@ -69,7 +69,7 @@ const order_rows = List.filled_by(town.directory.orders.size, position => {
   order = town.directory.orders[position]
   OrderRow {
     position,
-    person: order.person,
+    person: order.person.name(),
     from: order.from.address(),
     to: order.to.address(),
     first_day: order.first_day,
@@ -106,7 +106,26 @@ pub view Orders() {
           }
         }
       </data_table.Table>
+      <Stayers/>
     </section>
     <TownMap highlights={Highlights { doors: @orders.map(order => order.to), orders: @orders }}/>
   </div>
+}
+
+data StayerRow { person: Text, address: Text }
+StayerRow is fields.Fields
+
+const stayer_rows = town.directory.stayers.map(it => StayerRow {
+  person: it.person.name(),
+  address: it.door.address(),
+})
+
+view Stayers() {
+  live columns = [column("person", "Name"), column("address", "Still at")]
+  live table = data_table.table(stayer_rows, row => row.person, @columns, is_paged: false)
+
+  <section class="stayers stack">
+    <h2>"Who stayed"</h2>
+    <data_table.Table table={@table} label="Who stayed" cards={false}/>
+  </section>
 }

@@ -20,6 +20,20 @@ test "searching the orders lists them and draws each move" {
   expect tab.count(css(".move")) == 9
   tab.type("Search the orders", "ashby")
   wait(1s)
-  expect tab.texts(css("td")) == ["Tom Ashby", "21 Quay Side", "12 Hill Lane", "1 March", "14 June"]
+  expect tab.texts(css("td:not(.stayers *)"))
+    == ["Mr Tom Ashby", "21 Quay Side", "12 Hill Lane", "1 March", "14 June"]
   expect tab.count(css(".move")) == 1
+}
+
+test "Forwarding gives each mover's title, and says who stayed" {
+  tab = open_tab("/")
+  tab.click("Forwarding")
+  expect tab.texts(css("td:first-child:not(.stayers *)")) == [
+    "Mrs Ida Pell", "Mr Tom Ashby", "Miss Nora Finch", "Mr Hugh Marsh", "Miss Ada Quill",
+    "Miss Ava Quill", "Mr Leo Varga", "Mrs May Okafor", "Mr Sam Tully",
+  ]
+  expect tab.texts(css(".stayers td")) == [
+    "Mr Ivo Pell", "7 Pear Row", "Mrs Joan Ashby", "21 Quay Side", "Mr Sid Tully",
+    "8 Chapel Street",
+  ]
 }

@@ -42,7 +42,7 @@ test "a letter for someone who has moved gets a forwarding label" {
   expect title(tab) == "Routed without asking: Gull"
   expect tab.texts(css(".forwarding-label")) == ["Forward to 9 Rope Walk"]
   expect explanation(tab)
-    == "It's forwarded from 7 Pear Row to 9 Rope Walk. Ida Pell has an order from 1 May to 31 August."
+    == "It's forwarded from 7 Pear Row to 9 Rope Walk. Mrs Ida Pell has an order from 1 May to 31 August."
 }
 
 test "a letter for her brother doesn't" {
@@ -50,7 +50,7 @@ test "a letter for her brother doesn't" {
   sort_up_to(tab, 9)
   expect title(tab) == "Routed without asking: Wren" and tab.count(css(".forwarding-label")) == 0
   expect explanation(tab)
-    == "It goes to 7 Pear Row. Mail for this door is forwarded only for Ida Pell (1 May to 31 August)."
+    == "It goes to 7 Pear Row. Mail for this door is forwarded only for Mrs Ida Pell (1 May to 31 August)."
 }
 
 test "the postmark decides whether an order still applies" {

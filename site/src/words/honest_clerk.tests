@@ -34,10 +34,10 @@ fn posted(mail: Mail) -> Posted {
   Posted {
     door: if mail.other_door is some(n) { town.doors[n % town.doors.size] } else { order.from },
     person: match mail.who {
-      :mover => order.person
-      :mover_in_capitals => order.person.upper_ascii()
-      :next_mover => orders[(Int(mail.order) + 1) % orders.size].person
-      :relative => "Z{order.person[1..]}"
+      :mover => order.person.untitled()
+      :mover_in_capitals => order.person.untitled().upper_ascii()
+      :next_mover => orders[(Int(mail.order) + 1) % orders.size].person.untitled()
+      :relative => "Z{order.person.untitled()[1..]}"
       :stranger => "Pat Doe"
     },
     day: if day is some(date) and date.year == town.year { date } else { order.last_day },
@@ -68,7 +68,7 @@ fn envelope(it: Posted, smears: Smears) -> Letter {
 fn order_in_force(it: Posted) -> Order? {
   town.directory.orders.first_where(order => {
     order.from == it.door
-      and order.person.upper_ascii() == it.person.upper_ascii()
+      and order.person.untitled().upper_ascii() == it.person.upper_ascii()
       and order.first_day.day_number() <= it.day.day_number() <= order.last_day.day_number()
   })
 }
@@ -153,7 +153,7 @@ test "one offer has the sender's door, and picking it names no other, and hides 
   inquiry.reply(:choose(choices.find(having[0]) else panic("it was among them")))
   expect inquiry.delivery() is none or inquiry.delivery()?.door == it.door
   if order_in_force(it) is some(order) {
-    expect prompt_for(inquiry).lines.any(line => line.contains(order.person))
+    expect prompt_for(inquiry).lines.any(line => line.contains(order.person.untitled()))
   }
 }
 

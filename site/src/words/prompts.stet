@@ -231,7 +231,7 @@ fn explain_route(inquiry: Inquiry) -> List<Text> {
   if candidate.order is some(order) {
     return [
       "It's forwarded from {door.address()} to {order.to.address()}{slip}.",
-      "{order.person} has an order from {period(order)}.",
+      "{order.person.name()} has an order from {period(order)}.",
     ]
   }
 
@@ -252,7 +252,7 @@ fn leave_to_carrier(inquiry: Inquiry) -> List<Text> {
     .filter_map(candidate => candidate.order)
     .filter(order => found.any(it => it.door == order.from or it.route() == order.to.route))
   moves = orders.map(order => {
-    "Mail for {order.person} at {order.from.address()} ({period(order)}) must go on to {order.to.address()}."
+    "Mail for {order.person.name()} at {order.from.address()} ({period(order)}) must go on to {order.to.address()}."
   })
 
   [where_to] + moves
@@ -261,6 +261,6 @@ fn leave_to_carrier(inquiry: Inquiry) -> List<Text> {
 fn orders_passed_over(inquiry: Inquiry, door: Door) -> List<Text> {
   orders = inquiry.directory.orders.filter(order => order.from == door)
   if orders.is_empty() { return [] }
-  whom = either(orders.map(order => "{order.person} ({period(order)})"))
+  whom = either(orders.map(order => "{order.person.name()} ({period(order)})"))
   ["Mail for this door is forwarded only for {whom}."]
 }

@@ -62,7 +62,7 @@ test "a door that a letter may be either written or forwarded to is counted once
   // The street has 32 doors, and Leo Varga's mail goes from one of them to another.
   expect prompt_after(scan("", "Market Street", "", name: "Leo Varga"), []).lines == [
     "All 31 possible addresses are on this route, so its carrier can find the door.",
-    "Mail for Leo Varga at 6 Market Street (1 February to 31 July) must go on to 27 Market Street.",
+    "Mail for Mr Leo Varga at 6 Market Street (1 February to 31 July) must go on to 27 Market Street.",
   ]
 }
 
@@ -74,13 +74,13 @@ test "two candidates that lead to one door are given as that door" {
 
 test "a letter that's routed with no label says which order may still apply" {
   expect prompt_after(scan("6", "Market Street", "3", name: "??? Varga"), []).lines.last()
-    == "Mail for Leo Varga at 6 Market Street (1 February to 31 July) must go on to 27 Market Street."
+    == "Mail for Mr Leo Varga at 6 Market Street (1 February to 31 July) must go on to 27 Market Street."
 
   // This is in Lark's tray either way, but Quay Side isn't on Lark's route.
   prompt = prompt_after(scan("21", "???y ??de", "2", name: "Tom Ashby", day: "10"), [])
   expect prompt.title == "Routed without asking: Lark"
   expect prompt.lines.last()
-    == "Mail for Tom Ashby at 21 Quay Side (1 March to 14 June) must go on to 12 Hill Lane."
+    == "Mail for Mr Tom Ashby at 21 Quay Side (1 March to 14 June) must go on to 12 Hill Lane."
 }
 
 test "the numbers of a whole street are given as runs" {
@@ -142,7 +142,7 @@ test "a route's choice names a door that's forwarded to it, and leaves the order
     == "Gull: 7 Beacon Road; 7 Rope Walk; 7 Well Street; 7 Pear Row, forwarded to 9 Rope Walk"
   expect prompt_after_giving_up(reading, [:choose(4)]).lines == [
     "All 4 possible addresses are on this route, so its carrier can find the door.",
-    "Mail for Ida Pell at 7 Pear Row (1 May to 31 August) must go on to 9 Rope Walk.",
+    "Mail for Mrs Ida Pell at 7 Pear Row (1 May to 31 August) must go on to 9 Rope Walk.",
   ]
 }
 
@@ -151,7 +151,7 @@ test "an order that's in doubt isn't offered, but is named to the carriers at bo
   expect not shown(prompt_after_giving_up(reading, [])).any(it => it.contains("forwarded"))
   is_told = List.filled_by(Route.all.size, i => {
     prompt_after_giving_up(reading, [:choose(i)]).lines.last()
-      == "Mail for Ida Pell at 7 Pear Row (1 May to 31 August) must go on to 9 Rope Walk."
+      == "Mail for Mrs Ida Pell at 7 Pear Row (1 May to 31 August) must go on to 9 Rope Walk."
   })
 
   expect is_told == [true, false, false, false, true]
@@ -194,7 +194,7 @@ test "at every stage of a mover's letter, choices differ, each has a pin, and a 
     for zone in ["", "?", "1", "2", "3", "4"] {
       number = blotted("{order.from.number}", number_mask)
       street = blotted(order.from.street, street_mask)
-      reading = scan(number, street, zone, name: order.person, day: day)
+      reading = scan(number, street, zone, name: order.person.untitled(), day: day)
       for inquiry in stages_from(Inquiry(town.directory, reading)) {
         (prompt, shown) = (prompt_for(inquiry), highlights_for(inquiry))
         expect Set.of(prompt.choices.map(choice => choice.label)).size == prompt.choices.size
