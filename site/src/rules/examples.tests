@@ -1,5 +1,6 @@
-// Short ways for tests to write a scan.
+// Short ways for tests to write a scan, and a slow model of whom a name fits.
 import ./addresses { Door }
+import ./people { Person }
 import ./scans { Scan }
 import ../town/town
 
@@ -44,4 +45,17 @@ pub fn miswritten(door: Door, mistake: Mistake) -> (Text, Text, Text) {
   }
 
   (number, street, zone)
+}
+
+// This takes a name apart word by word, and shares no code with the page.
+pub fn is_theirs(name: Str, person: Person) -> Bool {
+  var words: List<Text> = name.upper_ascii().words().list().map(word => "{word}")
+  if words.pop() != person.surname.upper_ascii() or words.is_empty() { return false }
+  if words[0].trim_suffix(".") == person.title.name.upper_ascii() { _ = words.remove(0) }
+  first_name = person.first_name.upper_ascii()
+  match words {
+    [] => true
+    [word] => word == first_name or word.trim_suffix(".") == first_name[..1]
+    else => false
+  }
 }
