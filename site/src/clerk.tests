@@ -5,6 +5,8 @@ pub fn title(tab: BrowserTab) -> Text { tab.texts(css(".slip h2")).join("") }
 
 pub fn explanation(tab: BrowserTab) -> Text { tab.texts(css(".slip .words p")).join("") }
 
+pub fn labels(tab: BrowserTab) -> List<Text> { tab.texts(css(".forwarding-label")) }
+
 pub fn choices(tab: BrowserTab) -> List<Text> { tab.texts(css(".choice strong")) }
 
 // The counts for the bag, for Wren, Lark, Robin, Heron and Gull, and for the return pile.
@@ -29,11 +31,19 @@ pub fn write(tab: BrowserTab, name: Str, number: Str, street: Str, zone: Str) {
   }
 }
 
-// Opens the page, and puts on the desk a letter that was posted on 8 June.
-pub fn open_with(number: Str, street: Str, zone: Str, name: Str = "Kit Lowe") -> BrowserTab {
+// Opens the page, and puts a letter on the desk.
+pub fn open_with(
+  number: Str,
+  street: Str,
+  zone: Str,
+  name: Str = "Kit Lowe",
+  day: Str = "08",
+  month: Str = "June",
+) -> BrowserTab {
   tab = open_tab("/")
   write(tab, name, number, street, zone)
-  tab.type("Posted on", "08")
+  tab.type("Posted on", day)
+  tab.type("Month", month)
   tab.click("Put it on the desk")
   tab
 }

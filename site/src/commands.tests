@@ -3,7 +3,7 @@ import ./clerk { choices, counts, explanation, open_with, press_each, title }
 import ./mail/letters { Letter }
 import ./mail/shifts { Case }
 import ./rules/candidates { Candidate }
-import ./rules/examples { Mistake, blotted, miswritten }
+import ./rules/examples { Mistake, blotted, miswritten, untitled }
 import ./rules/inquiries { Tray }
 import ./town/town
 
@@ -114,7 +114,7 @@ test "after any one mistake, under any smudges, the keys lead to the right tray,
   door = if is_for_mover { order.from } else { town.doors[pick % town.doors.size] }
   (number, street, zone) = miswritten(door, mistake)
   letter = Letter {
-    name: if is_for_mover { order.person.untitled() } else { "Kit Lowe" },
+    name: if is_for_mover { untitled(order.person) } else { "Kit Lowe" },
     number: blotted(number, masks.0),
     street: blotted(street, masks.1),
     zone: blotted(zone, masks.2),

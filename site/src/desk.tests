@@ -1,5 +1,5 @@
 import test_tabs { open_tab }
-import ./clerk { choices, counts, press_each, sort_up_to, title }
+import ./clerk { choices, counts, labels, press_each, sort_up_to, title }
 
 with test_tabs
 
@@ -82,6 +82,32 @@ test "an old save's pick from a list that was cut short is asked for again, and 
   expect title(tab) == "Your choice: Heron"
   tab.press("enter")
   expect title(tab) == "Your choice: Gull"
+  tab.press("enter")
+  expect title(tab) == "Returned to sender"
+}
+
+// To the third version, the second letter's answers were "Ida Pell" and "Someone else".
+const third_version = """
+  \{"bag":2,"position":2,"entries":[
+    \{"stet_version":3,
+      "letter":\{"name":"A[v]a Quill","number":"55","street":"High Street","zone":"2","day":"20"},
+      "replies":[\{"choose":1}]},
+    \{"stet_version":3,
+      "letter":\{"name":"[Mrs] Pell","number":"7","street":"Pear Row","zone":"1","day":"08"},
+      "replies":[\{"choose":1}]},
+    \{"stet_version":3,
+      "letter":\{"name":"Kit Lowe","number":"5","street":"High St","zone":"2","day":"08"},
+      "replies":["send_back"]}]}
+  """
+
+test "an old save's letter is asked about again if it may be written short, and only once" {
+  tab = open_tab("/")
+  tab.store(:local, "shift", third_version)
+  tab.reload()
+  expect title(tab) == "Who is it for?" and counts(tab) == "1 0 0 0 0 1 0"
+  tab.press("a")
+  tab.reload()
+  expect labels(tab) == ["Forward to 9 Rope Walk"]
   tab.press("enter")
   expect title(tab) == "Returned to sender"
 }

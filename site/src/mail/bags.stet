@@ -82,7 +82,9 @@ fn propose(edit rng: Rng, trouble: Trouble) -> Letter {
 
 fn addressed(edit rng: Rng, name: Str, door: Door) -> Letter {
   day = rng.between(1, 30)
-  order = town.directory.order_for(door, name, town.date(6, day))
+  order = town.directory.orders.first_where(
+    it => it.from == door and it.person.is_called(name) and it.covers(town.date(6, day))
+  )
   Letter {
     name,
     number: "{door.number}",

@@ -1,6 +1,7 @@
 import crc
 import ./reports { outcome_of }
 import ./shifts { Case }
+import ../rules/addressees { addressee_of }
 import ../rules/candidates { Possible }
 import ../rules/inquiries { Reply }
 import ../rules/scans { Field }
@@ -30,10 +31,7 @@ fn reads_as(letter: Letter, field: Field, answer: Possible) -> Bool {
     :number => answer.doors.any(door => "{door.number}" == seen)
     :zone => answer.doors.any(door => "{door.zone}" == seen)
     :day => answer.days.any(day => Int(day.day) == seen.to_int())
-    :name => {
-      has_moved = town.directory.orders.any(order => order.person.untitled() == seen)
-      answer.names.has(if has_moved { :named(seen) } else { :someone_else })
-    }
+    :name => answer.names.has(addressee_of(town.directory, seen))
   }
 }
 

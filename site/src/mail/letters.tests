@@ -44,8 +44,9 @@ test "each field of the scan comes from the same field of the envelope" {
 }
 
 // A gap stands for one byte, so this would fail for a street or a person with an accent.
-test "every street and every mover in town can be found under a smear" {
-  texts = town.directory.stretches.map(it => it.street)
-    + town.directory.orders.map(it => it.person.untitled())
-  for text in texts { expect fits(machine_reading("[{text}]"), text) }
+test "every street and every name in town can be found under a smear" {
+  names = town.directory.residents().flat_map(it => it.person.forms())
+  for text in town.directory.stretches.map(it => it.street) + names {
+    expect fits(machine_reading("[{text}]"), text)
+  }
 }

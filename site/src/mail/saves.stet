@@ -6,16 +6,30 @@ import ./letters { Letter }
 import ./shifts { Case, Shift }
 import ../rules/inquiries { Reply }
 import ../rules/offers { max_offers }
+import ../rules/readings { fits, resembles }
+import ../rules/scans { Scan }
+import ../town/town
 
 pub type BagNumber = Int where it >= 1
 
 // A reply is a position on the slip. So when a change to the rules moves a slip's answers, raise
 // the version, and drop the replies that no longer mean what the clerk said.
-data Entry { letter: Letter, replies: List<Reply> = [], had_cut_offers: Bool = false }
+data Entry {
+  letter: Letter,
+  replies: List<Reply> = [],
+  had_cut_offers: Bool = false,
+  had_no_short_forms: Bool = false,
+}
 
-// Before version 3, a long list of offers was cut to six, so a pick from one is asked for again.
-// This isn't done in `upgrade`, since all that it calls has to stay as it is for good.
+// Old replies are dropped here and not in `upgrade`, since all that it calls has to stay as it is
+// for good.
 fn Entry.resume(self) -> Case {
+  // W and R mean the same whatever is on the slip.
+  if @has_stale_answers() {
+    return Case(@letter, replies: @replies.filter(reply => reply is :look_wider | :send_back))
+  }
+
+  // Before version 3, a long list of offers was cut to six, so a pick from one is asked for again.
   if @had_cut_offers and @replies.last() is some(:choose(_)) {
     case = Case(@letter, replies: @replies[..@replies.size - 1])
     if case.inquiry.stage is :offering(_) and case.inquiry.suggestions().size > max_offers {
@@ -26,10 +40,46 @@ fn Entry.resume(self) -> Case {
   Case(@letter, replies: @replies)
 }
 
+// Before version 4, nothing was read as a short form. So a letter that may have one had other
+// slips.
+fn Entry.has_stale_answers(self) -> Bool {
+  @had_no_short_forms
+    and @replies.any(reply => reply is :choose(_) | :cannot_read)
+    and may_be_written_short(@letter.scan_as_written())
+}
+
+fn may_be_written_short(scan: Scan) -> Bool {
+  may_hide_an_ending = town.directory.stretches.any(it => {
+    scan.fits_street(it.street) != fits(scan.street, it.street)
+      or scan.resembles_street(it.street) != resembles(scan.street, it.street)
+  })
+
+  may_have_a_new_name = town.directory.residents().any(it => {
+    old_form = "{it.person.first_name} {it.person.surname}"
+    it.person.forms().any(form => form != old_form and fits(scan.name, form))
+  })
+
+  scan.plain() != scan or may_hide_an_ending or may_have_a_new_name
+}
+
 pub Entry is Json {
+  version = 4
+  fn upgrade(take old: EntryV3) -> Entry {
+    Entry {
+      letter: old.letter,
+      replies: old.replies,
+      had_cut_offers: old.had_cut_offers,
+      had_no_short_forms: true,
+    }
+  }
+}
+
+data EntryV3 { letter: Letter, replies: List<Reply> = [], had_cut_offers: Bool = false }
+
+pub EntryV3 is Json {
   version = 3
-  fn upgrade(take old: EntryV2) -> Entry {
-    Entry { letter: old.letter, replies: old.replies, had_cut_offers: true }
+  fn upgrade(take old: EntryV2) -> EntryV3 {
+    EntryV3 { letter: old.letter, replies: old.replies, had_cut_offers: true }
   }
 }
 
@@ -62,6 +112,9 @@ pub fn Save.of(bag: BagNumber, shift: Shift) -> Save {
   Save { bag, position: shift.position, entries }
 }
 
+// A letter that has lost its answers comes back to the desk, even if it now needs none, so that it
+// doesn't change trays unseen.
 pub fn Save.resume(self) -> Shift {
-  Shift(@entries.map(entry => entry.resume()), position: @position)
+  reopened = @entries.find_where(it => it.has_stale_answers() and not it.replies.has(:send_back))
+  Shift(@entries.map(entry => entry.resume()), position: min(@position, reopened else @position))
 }

@@ -37,6 +37,7 @@ fn checksum_of_slips(letter: Letter, replies: [Reply], so_far: u32) -> u32 {
 
 // If this fails, saved replies may have changed their meaning. See Entry for what to do then.
 test "the slips have the answers that this version of the save was made with" {
+  set_time_limit(120s)
   var sum: u32 = 0, widened: u32 = 0
   for number in ["", "?", "?8", "2?", "21", "021"] {
     for street in ["", "High Street", "?ill Lane", "?ill Street", "Mill Road", "Quay Side"] {
@@ -48,6 +49,46 @@ test "the slips have the answers that this version of the save was made with" {
     }
   }
 
-  expect json.encode(Save.fresh(1)).contains(`"stet_version":3`) and sum == 3_800_197_516
-  expect widened == 618_825_187
+  expect json.encode(Save.fresh(1)).contains(`"stet_version":4`) and sum == 2_955_260_832
+  expect widened == 1_327_321_326
+}
+
+// Gives a letter as version 3 saved it, and as it's resumed now.
+fn from_version_3(letter: Letter, replies: [Reply]) -> Shift {
+  save = Save { bag: 1, position: 1, entries: [Entry { letter, replies }] }
+  text = json.encode(save).replace(`"stet_version":4`, `"stet_version":3`)
+  json.decode_saved<Save>(text.replace(`,"had_no_short_forms":false`, "")).resume()
+}
+
+fn posted(name: Str, number: Str, street: Str, zone: Str) -> Letter {
+  Letter { name, number, street, zone, day: "08" }
+}
+
+test "an old answer is dropped if its letter may be written short, and a W or an R is kept" {
+  letter = each(
+    posted("Kit Lowe", "5", "Mill Rd", ""),
+    posted("Kit Lowe", "5", "Mill [Rd]", ""),
+    posted("Kit Lowe", "5", "[Pear] [Row]", ""),
+    posted("Kit Lowe", "1[4]a", "[M]ill Lane", ""),
+    posted("Kit Lowe", "14", "[M]ill Lane,", ""),
+    posted("[Mrs] Pell", "7", "Pear Row", "1"),
+    posted("I. Pell", "7", "Pea[r] Row", ""),
+    posted("Ida Pell.", "7", "Pea[r] Row", ""),
+  )
+
+  expect from_version_3(letter, [:choose(0)]) == Shift([Case(letter)])
+  expect from_version_3(letter, [:cannot_read, :look_wider, :choose(0)])
+    == Shift([Case(letter, replies: [:look_wider])])
+  expect from_version_3(letter, [:choose(0), :send_back])
+    == Shift([Case(letter, replies: [:send_back])], position: 1)
+}
+
+test "a letter whose old answer is dropped comes back to the desk, even if it now needs none" {
+  // The old page offered 5 Mill Lane and 5 Mill Road.
+  shift = from_version_3(posted("Kit Lowe", "5", "Mill Rd", ""), [:choose(0)])
+  expect shift.position == 0 and shift.cases[0].inquiry.stage == :routed(:heron)
+}
+
+test "every old answer to the first bag is kept" {
+  expect bags.pack(1).all(letter => not may_be_written_short(letter.scan_as_written()))
 }

@@ -65,20 +65,10 @@ pub data Resident { person: Person, door: Door }
 // One person's mail is sent on from one door to another. Both of the days are included.
 pub data Order { person: Person, from: Door, to: Door, first_day: Date, last_day: Date }
 
-pub fn Order.is_for(self, person: Str) -> Bool {
-  // The whole name has to match, and only its capitals may differ.
-  claim result
-    == (@person.untitled().size == person.size and every i in 0..person.size {
-      @person.untitled()[i].lower_ascii() == person[i].lower_ascii()
-    })
-
-  @person.untitled().lower_ascii() == person.lower_ascii()
-}
-
 pub fn Order.covers(self, day: Date) -> Bool { @first_day <= day <= @last_day }
 
 fn Order.clashes_with(self, other: Order) -> Bool {
-  @is_for(other.person.untitled()) and @first_day <= other.last_day and other.first_day <= @last_day
+  @person == other.person and @first_day <= other.last_day and other.first_day <= @last_day
 }
 
 pub fn is_listed(stretches: [Stretch], door: Door) -> Bool {
@@ -141,6 +131,19 @@ pub fn Directory.doors(self) -> List<Door> {
   @stretches.flat_map(stretch => stretch.doors())
 }
 
+// A mover is listed at their old door, whatever the day.
+pub spec fn Directory.lists(self, resident: Resident) -> Bool {
+  @stayers.has(resident) or any order in @orders {
+    order.person == resident.person and order.from == resident.door
+  }
+}
+
+pub fn Directory.residents(self) -> List<Resident> {
+  claim every resident: Resident { result.has(resident) == @lists(resident) }
+
+  @orders.map(order => Resident { person: order.person, door: order.from }) + @stayers
+}
+
 // Finds the door that has this address, if there is one.
 pub fn find_door(stretches: [Stretch], number: Int, street: Str) -> Door? {
   for stretch in stretches {
@@ -158,19 +161,19 @@ pub fn find_door(stretches: [Stretch], number: Int, street: Str) -> Door? {
 }
 
 // The order that sends on this person's mail from this door, for a letter posted on this day.
-pub fn Directory.order_for(self, door: Door, person: Str, day: Date) -> Order? {
+pub fn Directory.order_for(self, door: Door, person: Person, day: Date) -> Order? {
   claim if result is some(order) {
     @orders.has(order)
       and order.from == door
-      and order.is_for(person)
+      and order.person == person
       and order.first_day <= day <= order.last_day
   }
 
   claim every order in @orders {
-    if order.from == door and order.is_for(person) and order.first_day <= day <= order.last_day {
+    if order.from == door and order.person == person and order.first_day <= day <= order.last_day {
       result == order
     }
   }
 
-  @orders.first_where(order => order.from == door and order.is_for(person) and order.covers(day))
+  @orders.first_where(order => order.from == door and order.person == person and order.covers(day))
 }

@@ -50,21 +50,17 @@ test "someone may move again the day after their order ends, and each day has it
   }
 
   directory = Directory(town.directory.stretches, [first, second])
-  expect directory.order_for(first.from, first.person.untitled(), town.date(8, 31)) == first
-  expect directory.order_for(first.from, first.person.untitled(), town.date(9, 1)) == second
-  expect directory.order_for(first.from, first.person.untitled(), town.date(9, 2)) is none
+  expect directory.order_for(first.from, first.person, town.date(8, 31)) == first
+  expect directory.order_for(first.from, first.person, town.date(9, 1)) == second
+  expect directory.order_for(first.from, first.person, town.date(9, 2)) is none
 }
 
 test "an order is for one person at one door, from its first day to its last" {
-  home = town.door(26, "Mill Lane")
-  days = [3, 4, 24, 25].map(day => town.directory.order_for(home, "Hugh Marsh", town.date(6, day)))
+  (home, hugh) =
+    (town.door(26, "Mill Lane"), Person { title: :mr, first_name: "Hugh", surname: "Marsh" })
+  days = [3, 4, 24, 25].map(day => town.directory.order_for(home, hugh, town.date(6, day)))
   expect days.map(order => order is not none) == [false, true, true, false]
   midsummer = town.date(6, 21)
-  expect town.directory.order_for(home, "Edith Marsh", midsummer) is none
-  expect town.directory.order_for(town.door(28, "Mill Lane"), "Hugh Marsh", midsummer) is none
-}
-
-test "capitals make no difference to a name" {
-  order = town.directory.order_for(town.door(7, "Pear Row"), "IDA PELL", town.date(6, 1))
-  expect order?.person.name() == "Mrs Ida Pell"
+  expect town.directory.order_for(home, Person { ..hugh, first_name: "Edith" }, midsummer) is none
+  expect town.directory.order_for(town.door(28, "Mill Lane"), hugh, midsummer) is none
 }

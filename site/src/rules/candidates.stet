@@ -1,26 +1,18 @@
 // The places where a letter might belong, given all that's still possible about it.
 import time { Date }
+import ./addressees { Addressee, addressees_for, may_be_for }
 import ./addresses { Directory, Door, Order, Route }
-import ./readings { fits, is_smudged }
+import ./people { Person }
+import ./readings { fits }
 import ./scans { Scan }
-
-// Names matter only for forwarding, so everyone who has no order counts as one.
-pub type Addressee = named(Text) | someone_else
-
-pub spec fn Addressee.stands_for(self, directory: Directory, person: Str) -> Bool {
-  match self {
-    :named(name) => name.lower_ascii() == person.lower_ascii()
-    :someone_else => every order in directory.orders { not order.is_for(person) }
-  }
-}
 
 // The letter is for one of these names, at one of these doors, and was posted on one of these days.
 pub data Possible { doors: List<Door>, names: List<Addressee>, days: List<Date> }
 
 pub spec fn Possible.size(self) -> Int { @doors.size + @names.size + @days.size }
 
-pub spec fn Possible.has_person(self, directory: Directory, person: Str) -> Bool {
-  any name in @names { name.stands_for(directory, person) }
+pub spec fn Possible.has_name(self, directory: Directory, name: Str) -> Bool {
+  any it in @names { it.stands_for(directory, name) }
 }
 
 pub spec fn Possible.is_within(self, wider: Possible) -> Bool {
@@ -49,7 +41,7 @@ pub type Search = first | wider
 pub fn possible_for(directory: Directory, scan: Scan, search: Search) -> Possible {
   Possible {
     doors: doors_for(directory, scan, search),
-    names: names_for(directory, scan),
+    names: addressees_for(directory, scan.name),
     days: scan.days(),
   }
 }
@@ -99,37 +91,9 @@ pub fn wider_search_adds_a_door(directory: Directory, scan: Scan) -> Bool {
   doors_for(directory, scan, :wider).any(door => not first.has(door))
 }
 
-fn names_for(directory: Directory, scan: Scan) -> List<Addressee> {
-  claim not result.is_empty()
-  claim result.has(:someone_else) == is_smudged(scan.name)
-  claim every name in result {
-    if name is :named(person) { fits(scan.name, person) }
-  }
-
-  claim every person: Text {
-    if fits(scan.name, person) {
-      any name in result { name.stands_for(directory, person) }
-    }
-  }
-
-  if not is_smudged(scan.name) { return [:named(scan.name)] }
-  movers = directory.orders.filter(order => fits(scan.name, order.person.untitled()))
-  movers.map(order => Addressee.named(order.person.untitled())) + [:someone_else]
-}
-
-pub fn Addressee.has_order(self, order: Order) -> Bool {
-  self is :named(person) and order.is_for(person)
-}
-
-fn applies(order: Order, door: Door, name: Addressee, day: Date) -> Bool {
-  order.from == door and name.has_order(order) and order.covers(day)
-}
-
 // Whether some name and day that are still possible would leave the letter at this door.
 fn Possible.may_stay_at(self, directory: Directory, door: Door) -> Bool {
-  @names.any(
-    name => @days.any(day => not directory.orders.any(order => applies(order, door, name, day)))
-  )
+  @names.any(name => @days.any(day => name.may_stay_at(directory, door, day)))
 }
 
 pub fn Possible.may_follow(self, order: Order) -> Bool {
@@ -138,13 +102,13 @@ pub fn Possible.may_follow(self, order: Order) -> Bool {
     and @days.any(day => order.covers(day))
 }
 
-// Whether the order is for every name and day that's still possible.
+// Whether every name that's still possible singles out the order's mover, and it covers every day.
 pub fn Possible.is_sure_of(self, order: Order) -> Bool {
   claim result
-    == (every name in @names { name is :named(person) and order.is_for(person) }
+    == (every name in @names { name.singles_out(order) }
       and every day in @days { order.first_day <= day <= order.last_day })
 
-  @names.all(name => name.has_order(order)) and @days.all(day => order.covers(day))
+  @names.all(name => name.singles_out(order)) and @days.all(day => order.covers(day))
 }
 
 pub fn Possible.candidates(self, directory: Directory) -> List<Candidate> {
@@ -157,21 +121,22 @@ pub fn Possible.candidates(self, directory: Directory) -> List<Candidate> {
     if candidate.order is some(order) {
       directory.orders.has(order)
         and order.from == candidate.door
-        and any name in @names { name is :named(person) and order.is_for(person) }
+        and any name in @names { name.has_order(order) }
         and any day in @days { order.first_day <= day <= order.last_day }
     }
   }
 
-  // It stays only if there's a name and a day for which no order would send it on.
+  // It stays only if some name fits nobody there, or someone who has no order on some day.
   claim every candidate in result {
     if candidate.order is none {
       any name in @names {
-        any day in @days {
-          every order in directory.orders {
-            not (order.from == candidate.door
-              and name is :named(person)
-              and order.is_for(person)
-              and order.first_day <= day <= order.last_day)
+        every it in name.residents { it.door != candidate.door } or any it in name.residents {
+          it.door == candidate.door and any day in @days {
+            every order in directory.orders {
+              not (order.from == it.door
+                and order.person == it.person
+                and order.first_day <= day <= order.last_day)
+            }
           }
         }
       }
@@ -211,16 +176,18 @@ pub proof fn overlooks_nothing(
   directory: Directory,
   scan: Scan,
   door: Door,
-  person: Str,
+  name: Str,
+  person: Person,
   day: Date,
 ) {
-  require directory.has(door) and scan.agrees_with(door) and fits(scan.name, person)
+  require directory.has(door) and scan.agrees_with(door) and fits(scan.name, name)
+  require may_be_for(directory, door, name, person)
   require day.year == scan.month.year and day.month == scan.month.month and scan.fits_day(day)
   claim possible_for(directory, scan, :first)
     .candidates(directory)
     .has(Candidate { door, order: directory.order_for(door, person, day) })
 
-  is_a_candidate(directory, possible_for(directory, scan, :first), door, person, day)
+  is_a_candidate(directory, possible_for(directory, scan, :first), door, name, person, day)
 }
 
 // The same goes for as long as its door, its name and its day are all still possible.
@@ -228,12 +195,12 @@ pub proof fn is_a_candidate(
   directory: Directory,
   possible: Possible,
   door: Door,
-  person: Str,
+  name: Str,
+  person: Person,
   day: Date,
 ) {
-  require possible.doors.has(door)
-    and possible.has_person(directory, person)
-    and possible.days.has(day)
+  require possible.doors.has(door) and possible.has_name(directory, name) and possible.days.has(day)
+  require may_be_for(directory, door, name, person)
   claim possible.candidates(directory)
     .has(Candidate { door, order: directory.order_for(door, person, day) })
 }

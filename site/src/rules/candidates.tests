@@ -1,3 +1,4 @@
+import ./addresses { Resident }
 import ./examples { scan }
 import ../town/town
 
@@ -30,6 +31,28 @@ test "a letter is forwarded for the named person, and not for the rest of the ho
   expect destinations(scan("7", "Pear Row", "1", name: "Ida Pell")) == ["9 Rope Walk"]
   expect destinations(scan("7", "Pear Row", "1", name: "Ivo Pell")) == ["7 Pear Row"]
   expect destinations(scan("9", "Pear Row", "1", name: "Ida Pell")) == ["9 Pear Row"]
+}
+
+test "capitals make no difference to a name" {
+  expect destinations(scan("7", "Pear Row", "1", name: "IDA PELL")) == ["9 Rope Walk"]
+}
+
+test "a name that fits several has a candidate wherever each of them would get it that day" {
+  expect destinations(scan("7", "Pear Row", "1", name: "I. Pell")) == ["7 Pear Row", "9 Rope Walk"]
+  expect destinations(scan("55", "High Street", "2", name: "Miss Quill", day: "11"))
+    == ["55 High Street", "8 Rose Walk"]
+  expect destinations(scan("55", "High Street", "2", name: "Miss Quill", day: "12"))
+    == ["8 Rose Walk", "4 Well Street"]
+}
+
+test "people share a name only if they're listed at one door" {
+  ida = town.directory.orders[0]
+  ivo = town.directory.stayers[0]
+  next_door = Resident { ..ivo, door: town.door(9, "Pear Row") }
+  directory = Directory(town.directory.stretches, [ida], stayers: [next_door])
+  possible = possible_for(directory, scan("7", "Pear Row", "1", name: "I. Pell"), :first)
+  expect possible.candidates(directory) == [Candidate { door: ida.from, order: ida }]
+  expect possible.is_sure_of(ida)
 }
 
 test "a smudged name may always be someone else's" {

@@ -59,3 +59,5 @@ pub fn is_theirs(name: Str, person: Person) -> Bool {
     else => false
   }
 }
+
+pub fn untitled(person: Person) -> Text { "{person.first_name} {person.surname}" }

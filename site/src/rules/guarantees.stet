@@ -1,11 +1,13 @@
 // What the rules come to for a real letter. Each of these is about any Inquiry that there can be,
 // and any door, name and day that might be under the smudges.
 import time { Date }
+import ./addressees { is_only_for, may_be_for }
 import ./addresses { Directory, Door }
 import ./candidates {
   Candidate, Possible, is_a_candidate, may_be_meant, overlooks_nothing, possible_for,
 }
 import ./inquiries { Inquiry, Tray, deliverable, is_deliverable }
+import ./people { Person }
 import ./questions { answers_about, max_answers }
 import ./readings { fits, is_smudged }
 import ./scans { Field, a_legible_postmark_has_one_day }
@@ -13,9 +15,10 @@ import ./truths { Answer, Truth, some_answer_is_true }
 
 // Whatever is under its smudges, a correctly addressed letter that's routed without asking is never
 // in the wrong tray, and never has a forwarding label that's meant for another person or day.
-pub proof fn never_misroutes(inquiry: Inquiry, door: Door, person: Str, day: Date) {
+pub proof fn never_misroutes(inquiry: Inquiry, door: Door, name: Str, person: Person, day: Date) {
   require inquiry.directory.has(door) and inquiry.scan.agrees_with(door)
-  require fits(inquiry.scan.name, person) and inquiry.scan.fits_day(day)
+  require fits(inquiry.scan.name, name) and inquiry.scan.fits_day(day)
+  require may_be_for(inquiry.directory, door, name, person)
   require day.year == inquiry.scan.month.year and day.month == inquiry.scan.month.month
 
   // Every Inquiry began with this call, so it does return.
@@ -31,7 +34,7 @@ pub proof fn never_misroutes(inquiry: Inquiry, door: Door, person: Str, day: Dat
     delivery.door == door and delivery.order == inquiry.directory.order_for(door, person, day)
   }
 
-  overlooks_nothing(inquiry.directory, inquiry.scan, door, person, day)
+  overlooks_nothing(inquiry.directory, inquiry.scan, door, name, person, day)
 }
 
 // True answers, one after another, lead to the right tray. The clerk may give up on any question on
@@ -81,7 +84,9 @@ pub proof fn true_answers_lead_home(inquiry: Inquiry, truth: Truth) {
 
   // No true answer rules out the truth, so the right place is still among the candidates.
   prove truth.is_among(inquiry.directory, inquiry.possible)
-  is_a_candidate(inquiry.directory, inquiry.possible, truth.door, truth.person, truth.day)
+  is_a_candidate(
+    inquiry.directory, inquiry.possible, truth.door, truth.name, truth.person, truth.day,
+  )
   match inquiry.stage {
     :asking(question) => some_answer_is_true(inquiry.directory, question, inquiry.possible, truth)
     :offering(offers) => if was_reached and is_deliverable(inquiry.possible, right) {
@@ -108,14 +113,16 @@ pub proof fn a_mistake_is_within_reach(inquiry: Inquiry, door: Door) {
 }
 
 // So the one way for true answers to miss is a letter that should be forwarded and can't be. That
-// takes a name or a day that the clerk had no chance to give.
+// takes a name that fits several people, or a name or a day that the clerk had no chance to give.
 pub proof fn forwarding_is_within_reach(inquiry: Inquiry, truth: Truth) {
   require truth.agrees_with(inquiry.directory, inquiry.scan, inquiry.search)
     and inquiry.scan.fits_day(truth.day)
   require every answer in inquiry.answers { answer.is_true(inquiry.directory, truth) }
   claim if inquiry.stage is :offering(_) | :picked(_)
       and can_be_learned(inquiry, :name)
-      and can_be_learned(inquiry, :day) {
+      and can_be_learned(inquiry, :day)
+      and truth.delivery(inquiry.directory).order is some(order)
+      and is_only_for(inquiry.directory, truth.name, order) {
     is_deliverable(inquiry.possible, truth.delivery(inquiry.directory))
   }
 
@@ -139,6 +146,7 @@ spec fn can_be_learned(inquiry: Inquiry, field: Field) -> Bool {
 // Of the candidates at the true door, the right one is the only one that can be picked.
 proof fn the_door_decides(directory: Directory, possible: Possible, truth: Truth) {
   require truth.is_among(directory, possible)
+  require may_be_for(directory, truth.door, truth.name, truth.person)
 
   spec right = truth.delivery(directory)
   claim if possible.candidates(directory) returns found {
@@ -153,11 +161,13 @@ proof fn the_door_decides(directory: Directory, possible: Possible, truth: Truth
 }
 
 // Not even false answers can get a letter a label that its legible parts contradict. So if its name
-// and postmark are clear, they're the order's name and one of the order's days.
+// and postmark are clear, the name fits the mover alone, and the day is one of the order's.
 pub proof fn label_fits_the_envelope(inquiry: Inquiry) {
   claim if inquiry.delivery() is some(delivery) and delivery.order is some(order) {
     may_be_meant(inquiry.directory, inquiry.scan, inquiry.search, order.from)
-      and fits(inquiry.scan.name, order.person.untitled())
+      and any name: Text {
+        fits(inquiry.scan.name, name) and is_only_for(inquiry.directory, name, order)
+      }
       and any day: Date {
         inquiry.scan.may_be_dated(day) and order.first_day <= day <= order.last_day
       }
@@ -167,25 +177,25 @@ pub proof fn label_fits_the_envelope(inquiry: Inquiry) {
   prove inquiry.possible.days.has(inquiry.possible.days[0])
 }
 
-// Nobody is sent another person's mail, or mail from outside their order's dates, unless the clerk
-// gave a false name or day. It doesn't matter what else they answered or picked, or whether the
-// address was any door's.
-pub proof fn forwards_only_to_the_named(inquiry: Inquiry, person: Str, day: Date) {
-  require fits(inquiry.scan.name, person) and inquiry.scan.may_be_dated(day)
+// Nobody is sent mail whose name isn't theirs or fits someone else at their door too, or mail from
+// outside their order's dates, unless the clerk gave a false name or day. It doesn't matter what
+// else they answered or picked, or whether the address was any door's.
+pub proof fn forwards_only_to_the_named(inquiry: Inquiry, name: Str, day: Date) {
+  require fits(inquiry.scan.name, name) and inquiry.scan.may_be_dated(day)
   require every answer in inquiry.answers {
-    answer.allows_person(inquiry.directory, person) and answer.allows_day(day)
+    answer.allows_name(inquiry.directory, name) and answer.allows_day(day)
   }
 
   claim if inquiry.delivery() is some(delivery) and delivery.order is some(order) {
-    order.is_for(person) and order.first_day <= day <= order.last_day
+    is_only_for(inquiry.directory, name, order) and order.first_day <= day <= order.last_day
   }
 }
 
 // No reply can make up for a name or a day that isn't on the envelope. Such a letter is forwarded
 // only if it would be for any name, or for any day of its month.
-pub proof fn forwards_on_no_guess(inquiry: Inquiry, person: Str, day: Date) {
+pub proof fn forwards_on_no_guess(inquiry: Inquiry, name: Str, day: Date) {
   claim if inquiry.delivery() is some(delivery) and delivery.order is some(order) {
-    (if inquiry.scan.name.is_empty() { order.is_for(person) })
+    (if inquiry.scan.name.is_empty() { is_only_for(inquiry.directory, name, order) })
       and if inquiry.scan.day.is_empty() and inquiry.scan.is_in_month(day) {
         order.first_day <= day <= order.last_day
       }

@@ -44,10 +44,10 @@ pub type Inquiry {
       @possible.doors.has(door)
     }
   }
-  claim every person: Text {
-    if fits(@scan.name, person)
-        and every answer in @answers { answer.allows_person(@directory, person) } {
-      @possible.has_person(@directory, person)
+  claim every name: Text {
+    if fits(@scan.name, name)
+        and every answer in @answers { answer.allows_name(@directory, name) } {
+      @possible.has_name(@directory, name)
     }
   }
   claim every day: Date {
@@ -62,10 +62,7 @@ pub type Inquiry {
   // Whatever the clerk answers, nothing is possible that the envelope rules out.
   claim every door in @possible.doors { @directory.has(door) }
   claim every door in @possible.doors { may_be_meant(@directory, @scan, @search, door) }
-  claim every name in @possible.names {
-    if name is :named(person) { fits(@scan.name, person) }
-  }
-  claim if @possible.names.has(:someone_else) { is_smudged(@scan.name) }
+  claim every name in @possible.names { name.agrees_with(@directory, @scan.name) }
   claim every day in @possible.days { @scan.may_be_dated(day) }
   claim is_justified(@stage, @directory, @possible)
   // Until the clerk replies, no candidate is dropped, and nothing is picked or returned.
@@ -362,7 +359,7 @@ pub fn Inquiry.delivery(self) -> Candidate? {
   claim if result is some(candidate) and candidate.order is some(order) {
     @directory.orders.has(order)
       and order.from == candidate.door
-      and every name in @possible.names { name is :named(person) and order.is_for(person) }
+      and every name in @possible.names { name.singles_out(order) }
       and every day in @possible.days { order.first_day <= day <= order.last_day }
   }
 

@@ -1,5 +1,5 @@
-import ./candidates { Addressee }
-import ./examples { blotted, scan }
+import ./addressees { addressee_of }
+import ./examples { blotted, scan, untitled }
 import ../town/town
 
 fn after(reading: Scan, replies: [Reply]) -> Inquiry {
@@ -117,7 +117,7 @@ type Hidden { number: u8, street: u16, zone: Bool, name: u8, day: u8 }
 fn true_route(door: Door, person: Str, day: Date) -> Route {
   for order in town.directory.orders {
     is_in_force = order.first_day.day_number() <= day.day_number() <= order.last_day.day_number()
-    if order.from == door and order.person.untitled() == person and is_in_force {
+    if order.from == door and untitled(order.person) == person and is_in_force {
       return order.to.route
     }
   }
@@ -135,7 +135,7 @@ test "a clerk who answers truly always reaches the right tray" (
   (doors, orders) = (town.directory.doors(), town.directory.orders)
   order = orders[pick % orders.size]
   door = if is_old_address { order.from } else { doors[pick % doors.size] }
-  person: Text = if is_mover { order.person.untitled() } else { "Pat Doe" }
+  person: Text = if is_mover { untitled(order.person) } else { "Pat Doe" }
   day = town.date(6, 1 + day_pick % 30)
   reading = scan(
     blotted("{door.number}", hidden.number),
@@ -147,12 +147,7 @@ test "a clerk who answers truly always reaches the right tray" (
 
   var inquiry = Inquiry(town.directory, reading)
   while inquiry.stage is :asking(question) {
-    name = if inquiry.possible.names.has(:named(person)) {
-      Addressee.named(person)
-    } else {
-      :someone_else
-    }
-
+    name = addressee_of(town.directory, person)
     position = question.answers.find_where(
       it => it.doors.has(door) and it.names.has(name) and it.days.has(day)
     )

@@ -9,9 +9,7 @@ pub table Title | word: Str {
 pub data Person { title: Title, first_name: Text, surname: Text }
 
 // This is the directory's spelling, as in "Mrs Ida Pell".
-pub fn Person.name(self) -> Text { "{@title.word} {@untitled()}" }
-
-pub fn Person.untitled(self) -> Text { "{@first_name} {@surname}" }
+pub fn Person.name(self) -> Text { "{@title.word} {@first_name} {@surname}" }
 
 // Every name that fits the person: their surname, behind their title, their first name or initial,
 // or both.

@@ -1,4 +1,5 @@
 // Chooses the one field that's most worth asking the clerk about.
+import ./addressees { Addressee }
 import ./addresses { Directory, Door, HouseNumber, Route }
 import ./candidates { Candidate, Possible, routes_of }
 import ./groups { grouped }
@@ -118,7 +119,9 @@ pub spec fn makes_no_difference(directory: Directory, possible: Possible, field:
     }
     :name => every order in directory.orders {
       if possible.may_follow(order) {
-        every name in possible.names { name.has_order(order) }
+        every name in possible.names {
+          name.has_order(order) and name.singles_out(order) == possible.names[0].singles_out(order)
+        }
       }
     }
     :day => every order in directory.orders {
@@ -222,8 +225,7 @@ fn by_name(directory: Directory, possible: Possible) -> List<Possible> {
   claim result.size >= 2 or makes_no_difference(directory, possible, :name)
   claim every answer in result { result.size == 1 or answer.size() < possible.size() }
 
-  alike =
-    grouped(possible.names, name => Possible { ..possible, names: [name] }.candidates(directory))
+  alike = grouped(possible.names, name => prospects(directory, possible, name))
 
   // Names in one group have the same candidates, so an order that's for one is for them all.
   prove every order in directory.orders {
@@ -242,6 +244,17 @@ fn by_name(directory: Directory, possible: Possible) -> List<Possible> {
   }
 
   alike.map(names => Possible { ..possible, names })
+}
+
+// A name that fits several people may have the same candidates as one that could earn a label. So
+// this gives the candidates, and then those of them whose mover the name singles out.
+fn prospects(
+  directory: Directory,
+  possible: Possible,
+  name: Addressee,
+) -> (List<Candidate>, List<Candidate>) {
+  found = Possible { ..possible, names: [name] }.candidates(directory)
+  (found, found.filter(it => it.order is some(order) and name.singles_out(order)))
 }
 
 fn by_day(directory: Directory, possible: Possible) -> List<Possible> {

@@ -43,12 +43,25 @@ test "the days are divided where the order ends" {
   expect days == [[10, 11, 12, 13, 14], [15, 16, 17, 18, 19]]
 }
 
+// Who's in each answer, by first name, which is empty for a name that fits nobody.
+fn whom(question: Question) -> List<List<Text>> {
+  question.answers.map(answer => {
+    answer.names.map(name => name.residents.map(it => it.person.first_name).join(" or "))
+  })
+}
+
 test "people who moved from other doors count as someone else" {
   question = ask(scan("55", "High Street", "2", name: "")) else panic("no question")
-  expect question.field == :name and question.answers.size == 3
-  expect question.answers[0].names.has(:someone_else)
-  expect question.answers[1].names == [:named("Ada Quill")]
-  expect question.answers[2].names == [:named("Ava Quill")]
+  expect question.field == :name
+  expect whom(question)[0].has("") and whom(question)[0].has("Ida")
+  expect whom(question)[1..] == [["Ada"], ["Ada or Ava"], ["Ava"]]
+}
+
+test "a name that fits two people is an answer of its own, even if it has the mover's candidates" {
+  // Sam's order begins on the 25th, so his own letter might stay too.
+  reading = scan("8", "Chapel Street", "2", name: "??? Tully", day: "2?")
+  question = ask(reading, fields: [:name]) else panic("no question")
+  expect whom(question) == [["Sam"], ["Sam or Sid"], ["Sid", ""]]
 }
 
 test "there's no question if the fields on offer tell nothing apart" {

@@ -1,19 +1,23 @@
 // What it is for a letter to belong somewhere, and for the clerk to answer truly. The page never
 // knows the truth about a letter, so only claims speak of it.
 import time { Date }
+import ./addressees { may_be_for }
 import ./addresses { Directory, Door }
 import ./candidates { Candidate, Possible, Search, may_be_meant }
+import ./people { Person }
 import ./questions { Question }
 import ./readings { fits }
 import ./scans { Field, Scan }
 
-// The door that the sender meant, and the name and the postmark that are under the smudges.
-pub data Truth { door: Door, person: Text, day: Date }
+// The door and the person that the sender meant, and the name and the postmark that are under the
+// smudges.
+pub data Truth { door: Door, person: Person, name: Text, day: Date }
 
 // The machine didn't misread anything, though the sender may have made one mistake.
 pub spec fn Truth.agrees_with(self, directory: Directory, scan: Scan, search: Search) -> Bool {
   may_be_meant(directory, scan, search, @door)
-    and fits(scan.name, @person)
+    and fits(scan.name, @name)
+    and may_be_for(directory, @door, @name, @person)
     and scan.may_be_dated(@day)
 }
 
@@ -23,7 +27,7 @@ pub spec fn Truth.delivery(self, directory: Directory) -> Candidate {
 }
 
 pub spec fn Truth.is_among(self, directory: Directory, possible: Possible) -> Bool {
-  possible.doors.has(@door) and possible.has_person(directory, @person) and possible.days.has(@day)
+  possible.doors.has(@door) and possible.has_name(directory, @name) and possible.days.has(@day)
 }
 
 // What the clerk was asked about, and the answer that they chose.
@@ -31,7 +35,7 @@ pub data Answer { field: Field, chosen: Possible }
 
 // An answer is judged only by the field that was asked about, since that's all the clerk looks at.
 pub spec fn Answer.is_true(self, directory: Directory, truth: Truth) -> Bool {
-  @allows_door(truth.door) and @allows_person(directory, truth.person) and @allows_day(truth.day)
+  @allows_door(truth.door) and @allows_name(directory, truth.name) and @allows_day(truth.day)
 }
 
 pub spec fn Answer.allows_door(self, door: Door) -> Bool {
@@ -43,8 +47,8 @@ pub spec fn Answer.allows_door(self, door: Door) -> Bool {
   }
 }
 
-pub spec fn Answer.allows_person(self, directory: Directory, person: Str) -> Bool {
-  @field != :name or @chosen.has_person(directory, person)
+pub spec fn Answer.allows_name(self, directory: Directory, name: Str) -> Bool {
+  @field != :name or @chosen.has_name(directory, name)
 }
 
 pub spec fn Answer.allows_day(self, day: Date) -> Bool { @field != :day or @chosen.days.has(day) }

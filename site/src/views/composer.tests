@@ -1,5 +1,5 @@
 import test_tabs { BrowserTab, css, open_tab }
-import ../clerk { choices, counts, explanation, press_each, sort_up_to, title, write }
+import ../clerk { choices, counts, explanation, labels, press_each, sort_up_to, title, write }
 
 with test_tabs
 
@@ -90,8 +90,6 @@ test "the report lists a written letter, but doesn't mark it" {
   expect tab.texts(css(".summary h2")) == ["12 of 12 went to the right place"]
   expect tab.texts(css("tr:last-child td")) == ["Kit", "Not known", "Gull", "Your own letter"]
 }
-
-fn labels(tab: BrowserTab) -> List<Text> { tab.texts(css(".forwarding-label")) }
 
 test "no label is shown while it's in doubt whether an order applies" {
   tab = open_tab("/")

@@ -1,5 +1,5 @@
 import test_tabs { css, open_tab }
-import ../clerk { choices, counts, explanation, open_with, press_each, sort_up_to, title }
+import ../clerk { choices, counts, explanation, labels, open_with, press_each, sort_up_to, title }
 
 with test_tabs
 
@@ -138,4 +138,36 @@ test "a smudge may hide a short last word, or the street that it belongs to" {
   bell = open_with("3", "[B]ell St", "3")
   expect title(bell) == "Routed without asking: Heron"
   expect explanation(bell) == "It goes to 3 Bell Street."
+}
+
+test "a name that singles out a mover is forwarded, but only within the order's dates" {
+  name = each("Mrs Ida Pell", "Mrs. I. Pell", "Mrs Pell", "Ida Pell.")
+  june = open_with("7", "Pear Row", "1", name: name)
+  expect title(june) == "Routed without asking: Gull" and labels(june) == ["Forward to 9 Rope Walk"]
+  later = open_with("7", "Pear Row", "1", name: name, day: "01", month: "September")
+  expect title(later) == "Routed without asking: Wren" and labels(later).is_empty()
+}
+
+test "a name that fits someone who stayed, or nobody, is delivered as addressed" {
+  pell = open_with("7", "Pear Row", "1", name: each("Mr Pell", "Miss Ida Pell", "Pell", "."))
+  expect title(pell) == "Routed without asking: Wren" and labels(pell).is_empty()
+}
+
+test "an initial or a title tells the Ashbys apart, unless the two disagree" {
+  tom = open_with("21", "Quay Side", "4", name: "T. Ashby")
+  expect title(tom) == "Routed without asking: Lark" and labels(tom) == ["Forward to 12 Hill Lane"]
+  for name in ["Mrs Ashby", "Mrs T. Ashby"] {
+    tab = open_with("21", "Quay Side", "4", name: name)
+    expect title(tab) == "Routed without asking: Gull" and labels(tab).is_empty()
+  }
+}
+
+test "a smudged title is asked about, and the answer outlasts a reload" {
+  tab = open_with("7", "Pear Row", "1", name: "[Mrs] Pell")
+  expect title(tab) == "Who is it for?" and choices(tab) == ["Mrs Ida Pell", "Someone else"]
+  tab.press("a")
+  tab.reload()
+  expect title(tab) == "That settles it: Gull" and labels(tab) == ["Forward to 9 Rope Walk"]
+  tab.press("u")
+  expect title(tab) == "Who is it for?" and labels(tab).is_empty()
 }

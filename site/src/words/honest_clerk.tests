@@ -5,6 +5,7 @@ import ./prompts { prompt_for }
 import ../mail/letters { Letter }
 import ../mail/shifts { Case }
 import ../rules/addresses { Door, Order }
+import ../rules/examples { untitled }
 import ../rules/inquiries { Reply, Tray }
 import ../rules/scans { Field }
 import ../town/town
@@ -34,10 +35,10 @@ fn posted(mail: Mail) -> Posted {
   Posted {
     door: if mail.other_door is some(n) { town.doors[n % town.doors.size] } else { order.from },
     person: match mail.who {
-      :mover => order.person.untitled()
-      :mover_in_capitals => order.person.untitled().upper_ascii()
-      :next_mover => orders[(Int(mail.order) + 1) % orders.size].person.untitled()
-      :relative => "Z{order.person.untitled()[1..]}"
+      :mover => untitled(order.person)
+      :mover_in_capitals => untitled(order.person).upper_ascii()
+      :next_mover => untitled(orders[(Int(mail.order) + 1) % orders.size].person)
+      :relative => "Z{untitled(order.person)[1..]}"
       :stranger => "Pat Doe"
     },
     day: if day is some(date) and date.year == town.year { date } else { order.last_day },
@@ -68,7 +69,7 @@ fn envelope(it: Posted, smears: Smears) -> Letter {
 fn order_in_force(it: Posted) -> Order? {
   town.directory.orders.first_where(order => {
     order.from == it.door
-      and order.person.untitled().upper_ascii() == it.person.upper_ascii()
+      and untitled(order.person).upper_ascii() == it.person.upper_ascii()
       and order.first_day.day_number() <= it.day.day_number() <= order.last_day.day_number()
   })
 }
@@ -90,7 +91,7 @@ fn true_labels(title: Str, labels: [Text], it: Posted) -> List<Text> {
     "Which house number is it?" => lists(label, it.door.number)
     "Which zone is it?" => label == "Zone {it.door.zone}"
     "Which day is on the postmark?" => lists(label, it.day.day)
-    "Who is it for?" => label.upper_ascii() == it.person.upper_ascii()
+    "Who is it for?" => label.cut(' ').1?.upper_ascii() == it.person.upper_ascii()
     else => panic("that isn't a question")
   })
 
@@ -153,7 +154,7 @@ test "one offer has the sender's door, and picking it names no other, and hides 
   inquiry.reply(:choose(choices.find(having[0]) else panic("it was among them")))
   expect inquiry.delivery() is none or inquiry.delivery()?.door == it.door
   if order_in_force(it) is some(order) {
-    expect prompt_for(inquiry).lines.any(line => line.contains(order.person.untitled()))
+    expect prompt_for(inquiry).lines.any(line => line.contains(untitled(order.person)))
   }
 }
 

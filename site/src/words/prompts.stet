@@ -1,5 +1,6 @@
 // What the page says to the clerk at each stage of a letter.
 import ./phrases { door_list, either, month_name, number_list, period }
+import ../rules/addressees { Addressee }
 import ../rules/addresses { Door }
 import ../rules/candidates { Candidate, Possible, are_listed, routes_of }
 import ../rules/inquiries { Inquiry }
@@ -142,11 +143,18 @@ fn answer_label(field: Field, answer: Possible) -> Text {
     :number => number_list(answer.doors.map(door => Int(door.number)))
     :zone => "Zone {answer.doors[0].zone}"
     :day => "{number_list(answer.days.map(date => Int(date.day)))} {month_name(answer.days[0])}"
-    :name => match answer.names.last() {
-      some(:named(person)) => person
-      else => "Someone else"
+    :name => if answer.names.any(name => name.residents.is_empty()) {
+      "Someone else"
+    } else {
+      either(names_at(answer.doors, answer.names))
     }
   }
+}
+
+// The people at these doors whom any of the names fits.
+fn names_at(doors: [Door], names: [Addressee]) -> List<Text> {
+  there = names.flat_map(name => name.residents).filter(it => doors.has(it.door))
+  Set.of(there.map(it => it.person.name())).keys()
 }
 
 fn offer(inquiry: Inquiry, offers: [Offer]) -> Prompt {

@@ -1,6 +1,6 @@
 import ../drawing/pins { highlights_for }
 import ../rules/addresses { Route }
-import ../rules/examples { blotted, scan }
+import ../rules/examples { blotted, scan, untitled }
 import ../rules/inquiries { Reply }
 import ../rules/scans { Scan }
 import ../town/town
@@ -194,7 +194,7 @@ test "at every stage of a mover's letter, choices differ, each has a pin, and a 
     for zone in ["", "?", "1", "2", "3", "4"] {
       number = blotted("{order.from.number}", number_mask)
       street = blotted(order.from.street, street_mask)
-      reading = scan(number, street, zone, name: order.person.untitled(), day: day)
+      reading = scan(number, street, zone, name: untitled(order.person), day: day)
       for inquiry in stages_from(Inquiry(town.directory, reading)) {
         (prompt, shown) = (prompt_for(inquiry), highlights_for(inquiry))
         expect Set.of(prompt.choices.map(choice => choice.label)).size == prompt.choices.size
