@@ -171,3 +171,43 @@ test "a smudged title is asked about, and the answer outlasts a reload" {
   tab.press("u")
   expect title(tab) == "Who is it for?" and labels(tab).is_empty()
 }
+
+test "a name that fits a mover and someone who stayed can only be delivered as addressed" {
+  both = "At 7 Pear Row, the name may mean Mrs Ida Pell or Mr Ivo Pell."
+  tab = open_with("7", "Pear Row", "1", name: "I. Pell")
+  expect title(tab) == "Deliver it here, or send it back?" and choices(tab) == ["7 Pear Row"]
+  expect explanation(tab).ends_with(both)
+  tab.press("a")
+  expect title(tab) == "Your choice: Wren" and labels(tab).is_empty()
+
+  later = open_with("7", "Pear Row", "1", name: "I. Pell", day: "01", month: "September")
+  expect title(later) == "Routed without asking: Wren" and explanation(later).ends_with(both)
+}
+
+test "no keys get a label for a smudged initial that would fit two people" {
+  tab = open_with("7", "Pear Row", "1", name: "[I]. Pell")
+  expect choices(tab) == ["Mrs Ida Pell or Mr Ivo Pell", "Someone else"]
+  expect tab.texts(css(".choice small")) == ["If the name doesn't say which"]
+  for key in each("a a", "b", "x a", "w a a", "w a b", "w x b", "a w a b").words() {
+    tab.press(key)
+    expect labels(tab).is_empty()
+  }
+
+  expect counts(tab) == "12 1 0 0 0 0 0"
+}
+
+test "a name that fits two movers is returned, offered or routed, by who has left that day" {
+  gone = open_with("55", "High St", "2", name: "A. Quill", day: "15")
+  expect title(gone) == "There's nowhere to deliver this" and choices(gone).is_empty()
+  expect explanation(gone)
+    .ends_with("At 55 High Street, the name may mean Miss Ada Quill or Miss Ava Quill.")
+  gone.press("r")
+  expect title(gone) == "Returned to sender"
+
+  expect choices(open_with("55", "High St", "2", name: "A. Quill")) == ["55 High Street"]
+  expect title(open_with("55", "High St", "2", name: "A. Quill", day: "01", month: "March"))
+    == "Routed without asking: Lark"
+
+  ava = open_with("55", "High St", "2", name: "Miss Ava Quill", day: "15")
+  expect title(ava) == "Routed without asking: Gull" and labels(ava) == ["Forward to 4 Well Street"]
+}

@@ -54,6 +54,7 @@ pub fn prompt_for(inquiry: Inquiry) -> Prompt {
     :returned => Prompt { title: "Returned to sender", lines: ["It goes on the return pile."] }
   }
 
+  prompt.lines.append(namesakes(inquiry))
   if inquiry.search == :wider {
     prompt.lines.push("The search was widened to every door within one mistake.")
   }
@@ -121,6 +122,7 @@ fn ask(inquiry: Inquiry, question: Question) -> Prompt {
     choices: question.answers.map(answer => {
       Choice {
         label: answer_label(question.field, answer),
+        detail: answer_detail(question.field, answer),
         candidates: answer.candidates(inquiry.directory),
       }
     }),
@@ -149,6 +151,33 @@ fn answer_label(field: Field, answer: Possible) -> Text {
       either(names_at(answer.doors, answer.names))
     }
   }
+}
+
+// A clerk who reads "Mr Tully" has to be kept from picking the one Mr Tully who has moved.
+fn answer_detail(field: Field, answer: Possible) -> Text {
+  if field == :name and answer.doors.any(door => fits_several(answer.names, door)) {
+    "If the name doesn't say which"
+  } else {
+    ""
+  }
+}
+
+fn fits_several(names: [Addressee], door: Door) -> Bool {
+  names.all(name => names_at([door], [name]).size > 1)
+}
+
+// Names everyone whom the name fits, at each door where that's several people.
+fn namesakes(inquiry: Inquiry) -> List<Text> {
+  doors: List<Door> = match inquiry.stage {
+    :picked(pick) => pick.candidates.map(it => it.door)
+    :returned => []
+    else => inquiry.possible.doors
+  }
+
+  names = inquiry.possible.names
+  doors.filter(door => fits_several(names, door)).map(door => {
+    "At {door.address()}, the name may mean {either(names_at([door], names))}."
+  })
 }
 
 // The people at these doors whom any of the names fits.

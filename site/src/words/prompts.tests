@@ -207,3 +207,15 @@ test "at every stage of a mover's letter, choices differ, each has a pin, and a 
     }
   }
 }
+
+test "namesakes are named only while the letter may be for their door" {
+  reading = scan("7", "Pear Row", "3", name: "I. Pell")
+  runs: List<List<Reply>> = [[], [:choose(0)], [:choose(1)]]
+  is_named = runs.map(replies => {
+    prompt_after(reading, replies).lines.any(line => line.contains("Mr Ivo Pell"))
+  })
+
+  expect is_named == [true, true, false]
+  expect prompt_after(scan("9", "Pear Row", "1", name: "I. Pell"), []).lines
+    == ["It goes to 9 Pear Row."]
+}
