@@ -4,8 +4,8 @@ import time { Date }
 import ./prompts { prompt_for }
 import ../mail/letters { Letter }
 import ../mail/shifts { Case }
-import ../rules/addresses { Door, Order }
-import ../rules/examples { untitled }
+import ../rules/addresses { Door, Order, Resident }
+import ../rules/examples { is_theirs, untitled }
 import ../rules/inquiries { Reply, Tray }
 import ../rules/scans { Field }
 import ../town/town
@@ -65,13 +65,27 @@ fn envelope(it: Posted, smears: Smears) -> Letter {
   }
 }
 
-// This is the brief's forwarding rule, with none of the page's code.
-fn order_in_force(it: Posted) -> Order? {
-  town.directory.orders.first_where(order => {
-    order.from == it.door
-      and untitled(order.person).upper_ascii() == it.person.upper_ascii()
-      and order.first_day.day_number() <= it.day.day_number() <= order.last_day.day_number()
+// From here to `order_in_force` are the rules of forwarding, with none of the page's code.
+fn people_called(name: Str) -> List<Resident> {
+  movers = town.directory.orders.map(order => Resident { person: order.person, door: order.from })
+  (movers + town.directory.stayers).filter(resident => is_theirs(name, resident.person))
+}
+
+// The order, or the lack of one, for each person whom the letter may be for.
+fn orders_in_doubt(it: Posted) -> List<Order?> {
+  there = people_called(it.person).filter(resident => resident.door == it.door)
+  if there.is_empty() { return [none] }
+  there.map(resident => {
+    town.directory.orders.first_where(order => {
+      order.from == it.door
+        and order.person == resident.person
+        and order.first_day.day_number() <= it.day.day_number() <= order.last_day.day_number()
+    })
   })
+}
+
+fn order_in_force(it: Posted) -> Order? {
+  if orders_in_doubt(it) is [only] { only } else { none }
 }
 
 // Whether a list such as "1–17, 19–31 odd or 40" has this number.
@@ -91,7 +105,7 @@ fn true_labels(title: Str, labels: [Text], it: Posted) -> List<Text> {
     "Which house number is it?" => lists(label, it.door.number)
     "Which zone is it?" => label == "Zone {it.door.zone}"
     "Which day is on the postmark?" => lists(label, it.day.day)
-    "Who is it for?" => label.cut(' ').1?.upper_ascii() == it.person.upper_ascii()
+    "Who is it for?" => label == people_called(it.person).map(one => one.person.name()).join(" or ")
     else => panic("that isn't a question")
   })
 
@@ -188,4 +202,64 @@ test "every order begins and ends on its own days, when the name and the day are
       expect inquiry.delivery()?.order == if is_local { none } else { order_in_force(it) }
     }
   }
+}
+
+// Names for a door that someone has left, made of right and wrong parts.
+fn names_at(door: Door) -> List<Text> {
+  there = town.directory.residents().filter(it => it.door == door).map(it => it.person)
+  firsts = there.flat_map(it => [it.first_name, "{it.first_name[..1]}", "{it.first_name[..1]}."])
+  titles: List<Text> = ["", "Mr", "Mr.", "Mrs", "Mrs.", "Miss", "Dr"]
+  titles.flat_map(title => {
+    (firsts + ["", "Z."]).map(
+      first => "{title} {first} {there[0].surname}".words().list().join(" ")
+    )
+  })
+}
+
+// The letter is routed if all whom it may be for share a route. Otherwise it can only stay or go
+// back.
+fn expect_right_end(it: Posted, letter: Letter) {
+  inquiry = sorted(it, letter, []).inquiry
+  orders = orders_in_doubt(it)
+  if Set.of(orders.map(order => (order?.to else it.door).route)).keys() is [route] {
+    expect inquiry.tray() == Tray.route(route)
+    expect inquiry.delivery() is none or inquiry.delivery()?.order == order_in_force(it)
+  } else {
+    expect inquiry.stage is :offering(_)
+    expect inquiry.suggestions().filter(offer => offer.door == it.door).map(offer => offer.order)
+      == orders.filter(order => order is none)
+    lines = prompt_for(inquiry).lines.join(" ")
+    expect people_called(it.person).all(one => lines.contains(one.person.name()))
+  }
+}
+
+test "every name at an old address ends as the rules say, legible or smeared all over" {
+  order = each(0..town.directory.orders.size)
+  mask = each(0, 0xffff)
+  smears = Smears { name: u16(mask), number: 0, street: 0, zone: 0, day: 0 }
+  for when in [When.eve, :first_day, :last_day] {
+    mail = posted(Mail { order: u8(order), other_door: none, who: :mover, when, smears })
+    for person in names_at(mail.door) {
+      it = Posted { ..mail, person }
+      expect_right_end(it, envelope(it, smears))
+    }
+  }
+}
+
+test "true answers about a short name and a short street lead where the clean envelope would" (
+  mail: Mail,
+  name: u8,
+  has_stop: Bool,
+) {
+  names = names_at(posted(Mail { ..mail, other_door: none }).door)
+  it = Posted { ..posted(mail), person: names[name % names.size] }
+  stop = if has_stop { "." } else { "" }
+  street = it.door.street
+    .replace(" Street", " St{stop}")
+    .replace(" Road", " Rd{stop}")
+    .replace(" Lane", " Ln{stop}")
+  expect_right_end(it, Letter {
+    ..envelope(it, mail.smears),
+    street: smeared(street, mail.smears.street),
+  })
 }
