@@ -3,9 +3,11 @@ import random { Rng }
 import ./damage { blot, first_word, misspell, one_of, smear }
 import ./first_bag
 import ./letters { Letter }
-import ../rules/addresses { Door }
+import ../rules/addressees { addressee_of }
+import ../rules/addresses { Door, Resident }
 import ../rules/candidates { Candidate }
 import ../rules/inquiries { Inquiry }
+import ../rules/short_forms { Ending }
 import ../town/plan { Landmark }
 import ../town/town
 
@@ -20,6 +22,9 @@ type Trouble =
   | contradiction
   | misspelled
   | no_such_door
+  | short_street
+  | short_mover
+  | short_stayer
 
 const recipe: List<Trouble> = Trouble.all + [:smeared_street, :contradiction]
 
@@ -56,8 +61,16 @@ fn propose(edit rng: Rng, trouble: Trouble) -> Letter {
   var letter =
     addressed(edit rng, "{one_of(edit rng, first_names)} {one_of(edit rng, surnames)}", door)
   match trouble {
-    :smeared_street => (letter.street, letter.zone) =
-      (smear(edit rng, letter.street, 5), one_of<Text>(edit rng, ["", "?"]))
+    :smeared_street => smear_street(edit rng, edit letter)
+    :short_street => {
+      letter.street = shortened(edit rng, letter.street)
+      smear_street(edit rng, edit letter)
+    }
+    :short_mover => return with_short_name(
+      edit rng,
+      town.directory.residents().filter(it => not town.directory.stayers.has(it)),
+    )
+    :short_stayer => return with_short_name(edit rng, town.directory.stayers)
     :smeared_number =>
       (letter.number, letter.zone) = (smear(edit rng, letter.number, 1), "[{letter.zone}]")
     :soaked | :harmless => soak(edit rng, edit letter)
@@ -93,6 +106,29 @@ fn addressed(edit rng: Rng, name: Str, door: Door) -> Letter {
     day: day.zero_pad(2),
     home: :door(order?.to else door),
     style: u16(rng.below(60_000)),
+  }
+}
+
+fn smear_street(edit rng: Rng, edit letter: Letter) {
+  letter.street = smear(edit rng, letter.street, 5)
+  letter.zone = one_of<Text>(edit rng, ["", "?"])
+}
+
+// A Row, a Walk or a Side has no short form, and stays as it is.
+fn shortened(edit rng: Rng, street: Str) -> Text {
+  ending = Ending.all.first_where(it => street.ends_with(it.full)) else return street
+  street.trim_suffix(ending.full) + one_of(edit rng, [ending.short, ending.dotted])
+}
+
+// The name leaves out the first name, but still fits only one person, or no clerk could settle it.
+fn with_short_name(edit rng: Rng, residents: [Resident]) -> Letter {
+  loop {
+    resident = one_of(edit rng, residents)
+    name = one_of(edit rng, resident.person.forms())
+    if name.contains(resident.person.first_name) { continue }
+    if addressee_of(town.directory, name).residents != [resident] { continue }
+    letter = addressed(edit rng, name, resident.door)
+    return Letter { ..letter, name: smear(edit rng, name, 3) }
   }
 }
 
@@ -145,6 +181,8 @@ fn is_fair(letter: Letter, trouble: Trouble) -> Bool {
       stage == :routed(door.route) and letter.street != door.street
     (:contradiction, :door(door)) =>
       stage is :offering(_) and is_singled_out(door, inquiry.suggestions())
+    (:short_street, _) => stage is :asking(_)
+      and Ending.all.any(it => letter.spelled(:street).trim_suffix(".").ends_with(it.short))
     else => stage is :asking(_)
   }
 }

@@ -3,8 +3,10 @@ import ./reports { outcome_of }
 import ./shifts { Case }
 import ../rules/addressees { addressee_of }
 import ../rules/candidates { Possible }
+import ../rules/examples { is_theirs }
 import ../rules/inquiries { Reply }
 import ../rules/scans { Field }
+import ../rules/short_forms { plain_street }
 
 // A clerk who goes only by what's on the envelope and the map.
 fn careful_reply(letter: Letter, inquiry: Inquiry) -> Reply {
@@ -27,7 +29,7 @@ fn careful_reply(letter: Letter, inquiry: Inquiry) -> Reply {
 fn reads_as(letter: Letter, field: Field, answer: Possible) -> Bool {
   seen = letter.spelled(field)
   match field {
-    :street => answer.doors.any(door => door.street == seen)
+    :street => answer.doors.any(door => door.street == plain_street(seen))
     :number => answer.doors.any(door => "{door.number}" == seen)
     :zone => answer.doors.any(door => "{door.zone}" == seen)
     :day => answer.days.any(day => Int(day.day) == seen.to_int())
@@ -36,8 +38,9 @@ fn reads_as(letter: Letter, field: Field, answer: Possible) -> Bool {
 }
 
 test "a careful clerk gets every letter right, in at most two answers" {
-  bag = pack(each(1..=60))
-  expect bag.size == 12
+  number = each(1..=60)
+  bag = pack(number)
+  expect bag.size == if number == 1 { 12 } else { 15 }
   for letter in bag {
     var replies = List<Reply>(), case = Case(letter)
     while case.inquiry.tray() is none {
@@ -49,19 +52,43 @@ test "a careful clerk gets every letter right, in at most two answers" {
   }
 }
 
+test "each later bag has a short street, and a short name for a mover and for someone who stayed" {
+  smudged = pack(each(2..=60)).filter(letter => letter.street.has('[') or letter.name.has('['))
+  is_short = smudged.map(
+    it => it.spelled(:street).cut_last(' ').1 is some("St" | "St." | "Rd" | "Rd." | "Ln" | "Ln.")
+  )
+  expect is_short.count(it => it) == 1
+
+  names = smudged.map(letter => letter.spelled(:name))
+  for people in [
+    town.directory.orders.map(it => it.person),
+    town.directory.stayers.map(it => it.person),
+  ] {
+    expect names.count(
+      name => people.any(it => is_theirs(name, it) and not name.contains(it.first_name))
+    ) == 1
+  }
+}
+
 test "a bag is the same every time, and unlike the next" {
   expect pack(7) == pack(7) and pack(7) != pack(8)
 }
 
-// Packing tries letters against the rules, so a change to those could change what's in a bag.
-test "the bags hold the letters that they always have" {
+fn checksum(letters: [Letter]) -> u32 {
   var sum: u32 = 0
-  for number in 1..=60 {
-    for letter in pack(number) {
-      ink = Field.all.map(field => "{letter.ink(field)}").join("|")
-      sum = crc.crc32(sum, "{ink}|{letter.note}|{letter.style}.")
-    }
+  for letter in letters {
+    ink = Field.all.map(field => "{letter.ink(field)}").join("|")
+    sum = crc.crc32(sum, "{ink}|{letter.note}|{letter.style}.")
   }
 
-  expect sum == 553_329_396
+  sum
+}
+
+test "the first bag holds the letters that it always has" {
+  expect checksum(pack(1)) == 971_875_069
+}
+
+// Packing tries letters against the rules, so a change to those could change what's in a bag.
+test "the later bags hold the letters that they have since short forms came in" {
+  expect checksum(List.filled_by(59, i => i + 2).flat_map(number => pack(number))) == 1_573_632_639
 }

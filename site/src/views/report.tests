@@ -34,6 +34,6 @@ test "the next bag opens only when it's asked for, with empty trays" {
   press_each(tab, "enter enter")
   expect tab.is_visible("The carriers are back from bag 1")
   tab.press("n")
-  expect tab.texts(css(".bag .plate")) == ["Left in bag 2 11"] and tab.is_disabled("Undo")
-  expect counts(tab).words().list().sum(count => count.to_int() else 0) <= 12
+  expect tab.texts(css(".bag .plate")) == ["Left in bag 2 14"] and tab.is_disabled("Undo")
+  expect counts(tab).words().list().sum(count => count.to_int() else 0) <= 15
 }
