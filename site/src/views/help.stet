@@ -28,6 +28,21 @@ pub view Help(keys: [Command<Action>], on.close, on.restart) {
       "If an address contradicts itself, it offers the likeliest doors. Then look for a note on the envelope, "
       "and find the place on the map."
     </p>
+    <h3>"Short forms"</h3>
+    <ul class="short-forms">
+      <li>
+        "St, Rd and Ln are Street, Road and Lane. No. 7, No 7 and 7a are number 7. Capitals, and a comma "
+        "or a full stop at the end, make no difference. None of these counts as a mistake."
+      </li>
+      <li>
+        "A surname needs a title, a first name or an initial in front, and every part has to be right. "
+        "So Mrs Pell is Mrs Ida Pell, but Miss Ida Pell and plain Pell aren't."
+      </li>
+      <li>
+        "I. Pell could be Ida or Ivo. A name that fits several people at a door gets no forwarding label. "
+        "Forwarding shows who moved and who stayed."
+      </li>
+    </ul>
     <h3>"If the desk has it wrong"</h3>
     <ul>
       <li>

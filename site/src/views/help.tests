@@ -15,6 +15,13 @@ test "the help lists the keys that work now" {
   expect tab.texts(css("li strong")) == ["Look wider (W)", "Return to sender (R)"]
 }
 
+test "the help explains the short forms" {
+  tab = open_tab("/")
+  tab.click("How it works")
+  help = tab.texts(css(".short-forms li")).join(" ")
+  for form in ["St, Rd and Ln", "No. 7", "7a", "Mrs Pell", "I. Pell"] { expect help.contains(form) }
+}
+
 test "starting again asks first" {
   tab = open_tab("/")
   sort_up_to(tab, 3)
