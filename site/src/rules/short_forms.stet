@@ -55,12 +55,12 @@ pub fn plain_street(reading: Str) -> Text {
 // "Mill Road", and "Mill???" gives that and two more.
 pub fn hidden_spellings(reading: Str) -> List<Text> {
   var spellings = List<Text>()
-  if not reading.has(gap) { return spellings }
   for ending in Ending.all {
     for short in [ending.short, ending.dotted] {
       tail = reading.last_bytes(short.size)
       head = reading[..reading.size - tail.size]
-      if not head.is_empty() and not head.ends_with(" ") and fits(tail, short) {
+      has_word_before = not head.is_empty() and not head.ends_with(" ")
+      if has_word_before and tail.has(gap) and fits(tail, short) {
         spellings.push(head + ending.full)
       }
     }
