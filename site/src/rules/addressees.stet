@@ -10,7 +10,7 @@ pub data Addressee { residents: List<Resident> }
 
 pub spec fn Addressee.stands_for(self, directory: Directory, name: Str) -> Bool {
   every it: Resident {
-    @residents.has(it) == (directory.lists(it) and it.person.is_called(name))
+    @residents.has(it) == (directory.lists(it) and it.person.goes_by(name))
   }
 }
 
@@ -22,8 +22,8 @@ pub spec fn Addressee.agrees_with(self, directory: Directory, reading: Str) -> B
 
 // Whether the name fits this order's mover, and nobody else who's listed at their old door.
 pub spec fn is_only_for(directory: Directory, name: Str, order: Order) -> Bool {
-  order.person.is_called(name) and every it: Resident {
-    if directory.lists(it) and it.door == order.from and it.person.is_called(name) {
+  order.person.goes_by(name) and every it: Resident {
+    if directory.lists(it) and it.door == order.from and it.person.goes_by(name) {
       it.person == order.person
     }
   }
@@ -33,10 +33,10 @@ pub spec fn is_only_for(directory: Directory, name: Str, order: Order) -> Bool {
 // there.
 pub spec fn may_be_for(directory: Directory, door: Door, name: Str, person: Person) -> Bool {
   if directory.lists(Resident { person, door }) {
-    person.is_called(name)
+    person.goes_by(name)
   } else {
     every it: Resident {
-      not (directory.lists(it) and it.door == door and it.person.is_called(name))
+      not (directory.lists(it) and it.door == door and it.person.goes_by(name))
     }
   }
 }
@@ -57,9 +57,40 @@ pub fn addressees_for(directory: Directory, reading: Str) -> List<Addressee> {
   }
 
   if not is_smudged(reading) { return [addressee_of(directory, reading)] }
-  names =
-    directory.residents().flat_map(it => it.person.forms()).filter(name => fits(reading, name))
-  Set.of(names.map(name => addressee_of(directory, name))).keys() + [Addressee { residents: [] }]
+  names = listed_names(directory).filter(name => fits(reading, name))
+  listed = Set.of(names.map(name => addressee_of(directory, name))).keys()
+
+  // A name that fits anyone is one of their forms but for its capitals, and so fits the same
+  // people.
+  prove every name: Text {
+    every it: Resident {
+      every form: Text {
+        if fits(reading, name)
+            and directory.lists(it)
+            and it.person.is_written(form)
+            and form.lower_ascii() == name.lower_ascii() {
+          any found in listed { found.stands_for(directory, name) }
+        }
+      }
+    }
+  } by {
+    prove fits(reading, form)
+    prove names.has(form)
+    prove listed.has(addressee_of(directory, form))
+    prove addressee_of(directory, form).stands_for(directory, name)
+  }
+
+  listed + [Addressee { residents: [] }]
+}
+
+fn listed_names(directory: Directory) -> List<Text> {
+  claim every it: Resident {
+    every name: Text {
+      if directory.lists(it) and it.person.is_written(name) { result.has(name) }
+    }
+  }
+
+  directory.residents().flat_map(it => it.person.forms())
 }
 
 pub fn Addressee.has_order(self, order: Order) -> Bool {
@@ -70,6 +101,18 @@ pub fn Addressee.has_order(self, order: Order) -> Bool {
 
 pub fn Addressee.singles_out(self, order: Order) -> Bool {
   @has_order(order) and @residents.all(it => it.door != order.from or it.person == order.person)
+}
+
+pub proof fn singles_out_as_its_name_does(
+  addressee: Addressee,
+  directory: Directory,
+  name: Str,
+  order: Order,
+) {
+  require addressee.stands_for(directory, name) and directory.orders.has(order)
+  claim addressee.singles_out(order) == is_only_for(directory, name, order)
+
+  prove directory.lists(Resident { person: order.person, door: order.from })
 }
 
 // Whether the name fits nobody at this door, or fits someone there who has no order that day.

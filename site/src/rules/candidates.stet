@@ -61,7 +61,9 @@ pub spec fn may_be_meant(directory: Directory, scan: Scan, search: Search, door:
 pub proof fn a_sound_address_is_kept(directory: Directory, scan: Scan, door: Door, width: Size) {
   require directory.has(door) and fits(scan.number, door.number.zero_pad(width))
   require scan.fits_street(door.street) and fits(scan.zone, "{door.zone}")
-  claim every search: Search { may_be_meant(directory, scan, search, door) }
+  claim if scan.agrees_with(door) returns _ {
+    every search: Search { may_be_meant(directory, scan, search, door) }
+  }
 }
 
 fn doors_for(directory: Directory, scan: Scan, search: Search) -> List<Door> {
@@ -156,6 +158,26 @@ pub fn Possible.candidates(self, directory: Directory) -> List<Candidate> {
 
   staying = @doors.filter(door => @may_stay_at(directory, door))
   moving = directory.orders.filter(order => @may_follow(order))
+
+  // If nothing stays at its door, everyone there whom a name fits has an order on every day.
+  prove every order in moving {
+    every name in @names {
+      every day in @days {
+        if staying.is_empty() and moving.size == 1 { name.singles_out(order) and order.covers(day) }
+      }
+    }
+  } by {
+    prove not @may_stay_at(directory, order.from)
+    prove not name.may_stay_at(directory, order.from, day)
+    prove every it in name.residents {
+      if it.door == order.from {
+        directory.order_for(it.door, it.person, day) is some(own)
+          and moving.has(own)
+          and own == order
+      }
+    }
+  }
+
   staying.map(door => Candidate { door })
     + moving.map(order => Candidate { door: order.from, order })
 }

@@ -1,8 +1,8 @@
 // What the rules come to for a real letter. Each of these is about any Inquiry that there can be,
 // and any door, name and day that might be under the smudges.
 import time { Date }
-import ./addressees { is_only_for, may_be_for }
-import ./addresses { Directory, Door }
+import ./addressees { is_only_for, may_be_for, singles_out_as_its_name_does }
+import ./addresses { Directory, Door, Resident }
 import ./candidates {
   Candidate, Possible, is_a_candidate, may_be_meant, overlooks_nothing, possible_for,
 }
@@ -128,6 +128,20 @@ pub proof fn forwarding_is_within_reach(inquiry: Inquiry, truth: Truth) {
 
   if truth.delivery(inquiry.directory).order is some(order) {
     prove inquiry.possible.may_follow(order)
+    prove every it in inquiry.possible.names {
+      if it.stands_for(inquiry.directory, truth.name)
+          and is_only_for(inquiry.directory, truth.name, order) {
+        it.singles_out(order)
+      }
+    } by {
+      if it.stands_for(inquiry.directory, truth.name) {
+        singles_out_as_its_name_does(it, inquiry.directory, truth.name, order)
+      }
+    }
+
+    prove every it in inquiry.possible.names {
+      if not is_smudged(inquiry.scan.name) { it.stands_for(inquiry.directory, truth.name) }
+    }
   }
 
   prove every day in inquiry.possible.days {
@@ -199,5 +213,64 @@ pub proof fn forwards_on_no_guess(inquiry: Inquiry, name: Str, day: Date) {
       and if inquiry.scan.day.is_empty() and inquiry.scan.is_in_month(day) {
         order.first_day <= day <= order.last_day
       }
+  }
+}
+
+// Whatever the clerk presses, a legible name isn't asked about, and has no candidate but where
+// someone whom it may be for would get it. If it fits several people at a door, it gets no label
+// from there.
+pub proof fn a_legible_name_speaks_for_itself(inquiry: Inquiry) {
+  require not is_smudged(inquiry.scan.name)
+
+  spec name = inquiry.scan.name
+  claim if inquiry.stage is :asking(question) { question.field != :name }
+  claim if inquiry.delivery() is some(delivery) and delivery.order is some(order) {
+    is_only_for(inquiry.directory, name, order)
+  }
+
+  claim every candidate in inquiry.suggestions() {
+    is_for_a_namesake(inquiry.directory, name, inquiry.possible.days, candidate)
+  }
+
+  prove every it in inquiry.possible.names { it.stands_for(inquiry.directory, name) }
+  prove inquiry.possible.names.has(inquiry.possible.names[0])
+  one_name_has_no_other_candidates(inquiry.directory, inquiry.possible, name)
+}
+
+// It follows the order of someone whom the name fits. Or it stays, because the name fits nobody at
+// its door, or someone there who has no order on one of these days.
+spec fn is_for_a_namesake(
+  directory: Directory,
+  name: Str,
+  days: [Date],
+  candidate: Candidate,
+) -> Bool {
+  opaque
+
+  if candidate.order is some(order) { return order.person.goes_by(name) }
+  every it: Resident { not is_namesake_at(directory, name, candidate.door, it) }
+    or any it: Resident {
+      is_namesake_at(directory, name, candidate.door, it) and any day in days {
+        every order in directory.orders {
+          not (order.from == it.door
+            and order.person == it.person
+            and order.first_day <= day <= order.last_day)
+        }
+      }
+    }
+}
+
+spec fn is_namesake_at(directory: Directory, name: Str, door: Door, it: Resident) -> Bool {
+  directory.lists(it) and it.door == door and it.person.goes_by(name)
+}
+
+proof fn one_name_has_no_other_candidates(directory: Directory, possible: Possible, name: Str) {
+  require every it in possible.names { it.stands_for(directory, name) }
+  claim if possible.candidates(directory) returns found {
+    every candidate in found { is_for_a_namesake(directory, name, possible.days, candidate) }
+  }
+
+  prove every addressee in possible.names {
+    every it in addressee.residents { directory.lists(it) and it.person.goes_by(name) }
   }
 }

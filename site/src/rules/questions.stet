@@ -232,15 +232,13 @@ fn by_name(directory: Directory, possible: Possible) -> List<Possible> {
     every a in possible.names {
       every b in possible.names {
         if alike.size < 2 and possible.may_follow(order) and a.has_order(order) {
-          b.has_order(order)
+          b.has_order(order) and a.singles_out(order) == b.singles_out(order)
         }
       }
     }
   } by {
-    spec with_a = Possible { ..possible, names: [a] }
-    spec with_b = Possible { ..possible, names: [b] }
-    prove with_a.candidates(directory) == with_b.candidates(directory)
-    prove with_b.candidates(directory).has(Candidate { door: order.from, order })
+    prove alike[0].has(a) and alike[0].has(b)
+    prove prospects(directory, possible, a) == prospects(directory, possible, b)
   }
 
   alike.map(names => Possible { ..possible, names })
@@ -253,6 +251,13 @@ fn prospects(
   possible: Possible,
   name: Addressee,
 ) -> (List<Candidate>, List<Candidate>) {
+  claim every order in directory.orders {
+    if possible.may_follow(order) {
+      result.0.has(Candidate { door: order.from, order }) == name.has_order(order)
+        and result.1.has(Candidate { door: order.from, order }) == name.singles_out(order)
+    }
+  }
+
   found = Possible { ..possible, names: [name] }.candidates(directory)
   (found, found.filter(it => it.order is some(order) and name.singles_out(order)))
 }

@@ -68,3 +68,29 @@ pub fn hidden_spellings(reading: Str) -> List<Text> {
 
   spellings
 }
+
+// A legible street is read the same whether it's written short or in full, so all that follows is
+// the same too.
+pub proof fn a_short_street_is_the_full_one(
+  stem: Str,
+  ending: Ending,
+  has_stop: Bool,
+  has_comma: Bool,
+) {
+  spec short = if has_stop { ending.dotted } else { ending.short }
+  spec comma = if has_comma { "," } else { "" }
+
+  require stem.size < 1 << 40
+
+  claim plain_street("{stem}{short}{comma}") == "{stem}{ending.full}"
+  claim plain_street("{stem}{ending.full}{comma}") == "{stem}{ending.full}"
+}
+
+pub proof fn a_number_is_read_bare(digits: Str, letter: Str) {
+  require 1 <= digits.size < 1 << 40
+    and every byte in digits.bytes { byte.is_digit() or byte == gap }
+  require letter.size <= 1 and every byte in letter.bytes { byte is 'a'..='z' | 'A'..='Z' }
+  claim every prefix in ["", "No ", "No. "] {
+    every mark in ["", ",", "."] { plain_number("{prefix}{digits}{letter}{mark}") == digits }
+  }
+}
