@@ -75,9 +75,7 @@ pub fn addressees_for(directory: Directory, reading: Str) -> List<Addressee> {
     }
   } by {
     prove fits(reading, form)
-    prove names.has(form)
     prove listed.has(addressee_of(directory, form))
-    prove addressee_of(directory, form).stands_for(directory, name)
   }
 
   listed + [Addressee { residents: [] }]
@@ -111,8 +109,6 @@ pub proof fn singles_out_as_its_name_does(
 ) {
   require addressee.stands_for(directory, name) and directory.orders.has(order)
   claim addressee.singles_out(order) == is_only_for(directory, name, order)
-
-  prove directory.lists(Resident { person: order.person, door: order.from })
 }
 
 // Whether the name fits nobody at this door, or fits someone there who has no order that day.

@@ -96,7 +96,6 @@ pub proof fn true_answers_lead_home(inquiry: Inquiry, truth: Truth) {
     :picked(pick) => {
       the_door_decides(inquiry.directory, inquiry.possible, truth)
       prove every it in pick.candidates { found.has(it) and is_deliverable(inquiry.possible, it) }
-      prove inquiry.suggestions() == pick.candidates
     }
     else => {}
   }
@@ -232,7 +231,6 @@ pub proof fn a_legible_name_speaks_for_itself(inquiry: Inquiry) {
     is_for_a_namesake(inquiry.directory, name, inquiry.possible.days, candidate)
   }
 
-  prove every it in inquiry.possible.names { it.stands_for(inquiry.directory, name) }
   prove inquiry.possible.names.has(inquiry.possible.names[0])
   one_name_has_no_other_candidates(inquiry.directory, inquiry.possible, name)
 }

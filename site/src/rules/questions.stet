@@ -237,7 +237,6 @@ fn by_name(directory: Directory, possible: Possible) -> List<Possible> {
       }
     }
   } by {
-    prove alike[0].has(a) and alike[0].has(b)
     prove prospects(directory, possible, a) == prospects(directory, possible, b)
   }
 
