@@ -39,6 +39,8 @@ pub fn Scan.fits_number(self, number: Int) -> Bool { fits(@number, number.zero_p
 
 // A smudge may hide a last word that's written short.
 pub fn Scan.fits_street(self, street: Str) -> Bool {
+  claim if fits(@street, street) { result }
+
   fits(@street, street) or hidden_spellings(@street).any(spelling => fits(spelling, street))
 }
 
