@@ -213,6 +213,19 @@ pub proof fn forwards_on_no_guess(inquiry: Inquiry, name: Str, day: Date) {
         order.first_day <= day <= order.last_day
       }
   }
+
+  // A name that was left out is never asked for, so it may still be this one.
+  prove if inquiry.scan.name.is_empty() { inquiry.possible.has_name(inquiry.directory, name) }
+
+  if inquiry.delivery() is some(delivery) and delivery.order is some(order) {
+    prove every it in inquiry.possible.names {
+      if it.stands_for(inquiry.directory, name) { is_only_for(inquiry.directory, name, order) }
+    } by {
+      if it.stands_for(inquiry.directory, name) {
+        singles_out_as_its_name_does(it, inquiry.directory, name, order)
+      }
+    }
+  }
 }
 
 // Whatever the clerk presses, a legible name isn't asked about, and has no candidate but where
