@@ -1,7 +1,8 @@
 import crc
+import ../rules/addresses { Route }
 import ../words/prompts { prompt_for }
 
-type Step = choose(Bool) | cannot_read | send_back | look_wider | next | undo | add
+type Step = choose(Bool) | cannot_read | send_back | look_wider | throw(Route) | next | undo | add
 
 test "a shift is the same after it's saved and resumed" (steps: List<Step>) {
   var shift = Save.fresh(1).resume()
@@ -11,6 +12,7 @@ test "a shift is the same after it's saved and resumed" (steps: List<Step>) {
       :cannot_read => shift.reply(:cannot_read)
       :send_back => shift.reply(:send_back)
       :look_wider => shift.reply(:look_wider)
+      :throw(route) => shift.reply(:throw(route))
       :next => shift.take_next()
       :undo => shift.undo()
       :add =>

@@ -14,8 +14,8 @@ import ./truths { Answer, keeps_the_door }
 
 pub type Tray = route(Route) | returns
 
-// `choose` has the position of an answer, or of an offer.
-pub type Reply = choose(Size) | cannot_read | send_back | look_wider
+// `choose` has the position of an answer, or of an offer. `throw` is a tray key.
+pub type Reply = choose(Size) | cannot_read | send_back | look_wider | throw(Route)
 
 pub type Stage =
   | asking(Question)
@@ -23,6 +23,8 @@ pub type Stage =
   | offering(List<Offer>)
   | routed(Route)
   | picked(Offer)
+  // The clerk chose a route by its tray key, perhaps with questions still to ask.
+  | thrown(Offer)
   | returned
 
 pub type Inquiry {
@@ -112,7 +114,7 @@ spec fn most_replies(stage: Stage, possible: Possible, unreadable: [Field]) -> I
   match stage {
     :asking(_) => possible.size() + Field.all.count(field => not unreadable.has(field)) + 2
     :offering(_) => 2
-    :routed(_) | :picked(_) => 1
+    :routed(_) | :picked(_) | :thrown(_) => 1
     :returned => 0
   }
 }
@@ -126,6 +128,8 @@ spec fn is_justified(stage: Stage, directory: Directory, possible: Possible) -> 
     :routed(route) => not found.is_empty()
       and every candidate in found { candidate.route() == route }
     :picked(offer) => offer.is_drawn_from(deliverable(possible, found))
+    :thrown(offer) => offer.is_drawn_from(found)
+      and any candidate in offer.candidates { is_deliverable(possible, candidate) }
     :returned => true
   }
 }
@@ -156,10 +160,17 @@ pub fn Inquiry.can_look_wider(self) -> Bool {
   @search == :first and @stage is not :returned and wider_search_adds_a_door(@directory, @scan)
 }
 
+// The routes whose tray keys work. A key tells nothing of the name or the day, so an order that's
+// in doubt doesn't open the way to its route.
+pub fn Inquiry.open_routes(self) -> List<Route> {
+  if @tray() is none { routes_of(deliverable(@possible, @suggestions())) } else { [] }
+}
+
 spec fn Inquiry.takes(self, reply: Reply) -> Bool {
   match (@stage, reply) {
     (_, :look_wider) => @can_look_wider()
     (_, :send_back) => @stage is not :returned
+    (_, :throw(route)) => @open_routes().has(route)
     (:asking(_), :cannot_read) => true
     (:asking(question), :choose(position)) => position < question.answers.size
     (:offering(offers), :choose(position)) => position < offers.size
@@ -250,7 +261,12 @@ pub fn Inquiry.reply(edit self, reply: Reply) {
     }
     (:offering(offers), :choose(position)) if position < offers.size =>
       @stage = :picked(offers[position])
-    (:asking(_) | :offering(_) | :routed(_) | :picked(_), :send_back) => @stage = :returned
+    (_, :throw(route)) if @open_routes().has(route) => {
+      candidates = @suggestions().filter(it => it.route() == route)
+      @stage = :thrown(Offer { route, candidates })
+    }
+    (:asking(_) | :offering(_) | :routed(_) | :picked(_) | :thrown(_), :send_back) =>
+      @stage = :returned
     (_, :look_wider) if @can_look_wider() => {
       @search = :wider
       @possible = possible_for(@directory, @scan, :wider)
@@ -313,7 +329,7 @@ pub fn Inquiry.tray(self) -> Tray? {
   match @stage {
     :asking(_) | :offering(_) => none
     :routed(route) => :route(route)
-    :picked(offer) => :route(offer.route)
+    :picked(offer) | :thrown(offer) => :route(offer.route)
     :returned => :returns
   }
 }
@@ -329,7 +345,7 @@ pub fn Inquiry.suggestions(self) -> List<Candidate> {
   suggested = match @stage {
     :asking(_) | :routed(_) => @possible.candidates(@directory)
     :offering(offers) => offers.flat_map(offer => offer.candidates)
-    :picked(offer) => offer.candidates
+    :picked(offer) | :thrown(offer) => offer.candidates
     :returned => []
   }
 

@@ -111,6 +111,51 @@ test "a wider search forgets the answers before it, and what the clerk couldn't 
   expect after(reading, [:choose(0), :look_wider]).stage == afresh.stage
 }
 
+test "a tray key keeps the addresses on its route, and does nothing if there are none" {
+  reading = scan("1?", "???? Street", "")
+  expect after(reading, []).open_routes() == [Route.wren, :robin, :heron, :gull]
+  expect suggested(after(reading, [:throw(:gull)])).sorted()
+    == ["10 Well Street", "11 Well Street", "12 Well Street"]
+  expect after(reading, [:throw(:lark)]) == after(reading, [])
+  expect after(reading, [:throw(:gull), :throw(:wren)]) == after(reading, [:throw(:gull)])
+}
+
+test "a tray key doesn't forward a letter whose name or day is in doubt" {
+  reading = each(
+    scan("7", "Pear Row", "1", name: "??? Pell"),
+    scan("7", "Pear Row", "1", name: "I. Pell"),
+    scan("26", "Mill Lane", "1", name: "Hugh Marsh", day: "2?"),
+    scan("26", "Mill Lane", "1", name: "Hugh Marsh", day: ""),
+  )
+
+  expect after(reading, []).open_routes() == [Route.wren]
+  expect after(reading, [:throw(:gull), :throw(:heron)]).replies.is_empty()
+  expect after(reading, [:throw(:wren)]).delivery() is some(delivery) and delivery.order is none
+  expect after(scan("55", "High Street", "2", name: "A. Quill"), []).open_routes().is_empty()
+}
+
+test "a tray key forwards a letter once the clerk has given its name" {
+  reading = scan("?", "Pear Row", "1", name: "??? Pell")
+  expect not after(reading, [:cannot_read]).open_routes().has(:gull)
+  expect after(reading, [:cannot_read]).stage is :asking(question) and question.field == :name
+  expect after(reading, [:cannot_read, :choose(0), :throw(:gull)]).delivery()?.order
+    == town.directory.orders[0]
+}
+
+test "at a question, a tray key doesn't name one door while an order may lead to another" {
+  inquiry = after(scan("21", "???? ????", "", name: "??? Ashby", day: "08"), [:throw(:lark)])
+  expect suggested(inquiry) == ["21 Hill Lane", "12 Hill Lane"] and inquiry.delivery() is none
+}
+
+test "a tray key comes to the same as picking its route's offer" {
+  reading = scan("7", "", "", name: each("Ida Pell", "??? Pell", "I. Pell"))
+  giving_up = List.filled(Field.all.size, Reply.cannot_read)
+  for position, route in Route.all {
+    expect after(reading, giving_up + [:throw(route)]).suggestions()
+      == after(reading, giving_up + [:choose(position)]).suggestions()
+  }
+}
+
 type Hidden { number: u8, street: u16, zone: Bool, name: u8, day: u8 }
 
 // This works out the right tray from the letter as it was written, with none of the code above.

@@ -4,7 +4,7 @@ import time { Date }
 import ./prompts { prompt_for }
 import ../mail/letters { Letter }
 import ../mail/shifts { Case }
-import ../rules/addresses { Door, Order, Resident }
+import ../rules/addresses { Door, Order, Resident, Route }
 import ../rules/examples { is_theirs, untitled }
 import ../rules/inquiries { Reply, Tray }
 import ../rules/scans { Field }
@@ -184,6 +184,38 @@ test "whatever the clerk can't read, and then picks, no label is for another per
     inquiry.reply(:choose(position))
     if inquiry.delivery()?.order is some(order) {
       expect order_in_force(Posted { ..it, door: order.from }) == order
+    }
+  }
+}
+
+test "at any stage, a tray key gives its own tray, and no label for another person or day" (
+  mail: Mail,
+  hopeless: List<Field>,
+  looks_wider: Bool,
+) {
+  it = posted(mail)
+  letter = envelope(it, mail.smears)
+  home = order_in_force(it)?.to else it.door
+  replies = sorted(it, letter, hopeless, looks_wider: looks_wider).inquiry.replies
+  for count in 0..=replies.size {
+    before = Case(letter, replies: replies[..count]).inquiry
+    for route in Route.all {
+      var inquiry = copy before
+      inquiry.reply(:throw(route))
+      if inquiry == before {
+        // Only a letter that has to be forwarded may need an answer first.
+        expect before.tray() is not none or route != home.route or home != it.door
+        continue
+      }
+
+      expect before.tray() is none and inquiry.tray() == Tray.route(route)
+      if inquiry.delivery()?.order is some(order) {
+        expect order_in_force(Posted { ..it, door: order.from }) == order
+      }
+
+      if route == home.route and (before.stage is :asking(_) or home == it.door) {
+        expect inquiry.suggestions().any(candidate => candidate.destination() == home)
+      }
     }
   }
 }

@@ -47,7 +47,7 @@ pub fn prompt_for(inquiry: Inquiry) -> Prompt {
       },
       lines: explain_route(inquiry),
     }
-    :picked(pick) => Prompt {
+    :picked(pick) | :thrown(pick) => Prompt {
       title: "Your choice: {pick.route.title}",
       lines: explain_route(inquiry),
     }
@@ -169,7 +169,7 @@ fn fits_several(names: [Addressee], door: Door) -> Bool {
 // Names everyone whom the name fits, at each door where that's several people.
 fn namesakes(inquiry: Inquiry) -> List<Text> {
   doors: List<Door> = match inquiry.stage {
-    :picked(pick) => pick.candidates.map(it => it.door)
+    :picked(pick) | :thrown(pick) => Set.of(pick.candidates.map(it => it.door)).keys()
     :returned => []
     else => inquiry.possible.doors
   }
