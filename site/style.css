@@ -28,6 +28,19 @@
   line-height: 1.5;
 }
 
+kbd.tray-key {
+  display: inline-grid;
+  place-items: center;
+  width: 1.2rem;
+  height: 1.2rem;
+  padding: 0;
+  border: 0;
+  border-radius: 4px;
+  background: var(--tray);
+  color: #fff;
+  font: 700 .8rem/1 var(--font-sans);
+}
+
 h2, h3 { font-family: var(--font-heading) }
 
 .office {

@@ -9,6 +9,8 @@ pub fn labels(tab: BrowserTab) -> List<Text> { tab.texts(css(".forwarding-label"
 
 pub fn choices(tab: BrowserTab) -> List<Text> { tab.texts(css(".choice strong")) }
 
+pub fn tray_keys(tab: BrowserTab) -> List<Text> { tab.texts(css(".tray-keys button")) }
+
 // The counts for the bag, for Wren, Lark, Robin, Heron and Gull, and for the return pile.
 pub fn counts(tab: BrowserTab) -> Text { tab.texts(css(".plate b")).join(" ") }
 

@@ -3,7 +3,7 @@ import widgets/shortcuts { Command, Keys }
 import ./desk
 import ./mail/shifts { Shift }
 import ./rules/inquiries { Inquiry, Reply }
-import ./words/phrases { answer_key }
+import ./words/phrases { answer_key, tray_key }
 import ./words/prompts { prompt_for }
 
 pub type Action = reply(Reply) | next_letter | next_bag | undo
@@ -33,6 +33,11 @@ fn replies_to(inquiry: Inquiry) -> List<Command<Action>> {
   for position, choice in prompt_for(inquiry).choices {
     keys = Keys.of(answer_key(position).lower_ascii()) else panic("an answer's key is a letter")
     commands.push(Command { id: :reply(:choose(position)), label: choice.label, keys })
+  }
+
+  for route in inquiry.open_routes() {
+    keys = Keys.of(tray_key(route)) else panic("a tray's key is a digit")
+    commands.push(Command { id: :reply(:throw(route)), label: "{route.title} tray", keys })
   }
 
   if inquiry.stage is :asking(_) {

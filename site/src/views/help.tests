@@ -6,8 +6,10 @@ with test_tabs
 test "the help lists the keys that work now" {
   tab = open_tab("/")
   tab.click("How it works")
-  expect tab.texts(css("dl.shortcuts dt"))
-    == ["Hill Lane", "Mill Lane", "Can't tell", "Look wider", "Return to sender"]
+  expect tab.texts(css("dl.shortcuts dt")) == [
+    "Hill Lane", "Mill Lane", "Wren tray", "Lark tray", "Can't tell", "Look wider",
+    "Return to sender",
+  ]
   press_each(tab, "escape b")
   tab.click("How it works")
   expect tab.texts(css("dl.shortcuts dt"))

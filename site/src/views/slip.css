@@ -49,5 +49,18 @@ h2 { margin: 0; font-size: 1.4rem }
 .label small { color: var(--muted-foreground); font-weight: 400 }
 .routes { display: flex; flex-wrap: wrap; gap: .2rem; justify-content: end; max-width: 50% }
 
+.tray-keys {
+  display: flex;
+  flex-wrap: wrap;
+  gap: .3rem .6rem;
+  align-items: center;
+  padding-top: .5rem;
+  border-top: 1px dashed var(--border);
+}
+
+.tray-keys > span { color: var(--muted-foreground); font-size: .8rem }
+.tray-keys > div { display: flex; flex-wrap: wrap; gap: .25rem }
+.tray-keys button { gap: .2rem; padding-inline: .2rem .3rem }
+
 footer { display: flex; flex-wrap: wrap; gap: .5rem; margin-top: auto }
 .end { margin-inline-start: auto }

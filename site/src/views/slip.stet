@@ -2,13 +2,15 @@
 import widgets/shortcuts { KeyCaps }
 import ./route_badge { RouteBadge }
 import ../desk
+import ../rules/addresses { Route }
 import ../rules/candidates { routes_of }
 import ../rules/inquiries { Inquiry, Reply }
-import ../words/phrases { answer_key }
+import ../words/phrases { answer_key, tray_key }
 import ../words/prompts { Choice, Prompt, prompt_for }
 
 pub view Slip(inquiry: Inquiry) {
   live prompt = prompt_for(inquiry)
+  live open_routes = inquiry.open_routes()
 
   <section class="slip card" aria-label="Question">
     <div class="words" aria-live="polite">
@@ -22,6 +24,7 @@ pub view Slip(inquiry: Inquiry) {
         }
       </div>
     }
+    if not @open_routes.is_empty() { <TrayKeys routes={@open_routes}/> }
     <footer>
       if inquiry.tray() is not none { <NextButton/> }
       if inquiry.stage is not :returned { <WaysOut inquiry={inquiry}/> }
@@ -59,6 +62,23 @@ view ChoiceButton(choice: Choice, position: Size) {
       for route in routes_of(choice.candidates) { <RouteBadge route={route}/> }
     </span>
   </button>
+}
+
+view TrayKeys(routes: [Route]) {
+  <div class="tray-keys" role="group" aria-labelledby="tray-keys-title">
+    <span id="tray-keys-title">"Or straight into a tray"</span>
+    <div>
+      for route in routes {
+        <button
+          class="small tray-{route.name}"
+          aria-keyshortcuts={tray_key(route)}
+          on.click={reply_by(event, :throw(route))}
+        >
+          <kbd class="tray-key">{tray_key(route)}</kbd>" {route.title}"
+        </button>
+      }
+    </div>
+  </div>
 }
 
 view WaysOut(inquiry: Inquiry) {

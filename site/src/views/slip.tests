@@ -211,3 +211,15 @@ test "a name that fits two movers is returned, offered or routed, by who has lef
   ava = open_with("55", "High St", "2", name: "Miss Ava Quill", day: "15")
   expect title(ava) == "Routed without asking: Gull" and labels(ava) == ["Forward to 4 Well Street"]
 }
+
+test "all five tray buttons fit on a phone, below the answers, and show their digits" {
+  tab = open_with("1", "", "")
+  tab.resize(each(340, 390), 800)
+  (slip, answers) = (tab.bounding_box(css(".slip")), tab.bounding_box(css(".choices")))
+  buttons = tab.bounding_boxes(css(".tray-keys button"))
+  expect buttons.size == 5 and tab.texts(css(".tray-keys kbd")) == ["1", "2", "3", "4", "5"]
+  expect buttons.all(
+    it => it.y > answers.y + answers.height and it.x + it.width < slip.x + slip.width
+  )
+  expect not tab.overflows_horizontally(css("html"))
+}

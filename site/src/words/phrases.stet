@@ -1,6 +1,6 @@
 // Short phrases for lists of numbers, dates and trays.
 import time { Date }
-import ../rules/addresses { Door, Order }
+import ../rules/addresses { Door, Order, Route }
 import ../rules/groups { grouped }
 import ../rules/inquiries { Tray }
 
@@ -60,6 +60,9 @@ pub fn tray_title(tray: Tray) -> Str {
 
 // The key that gives the answer at this position.
 pub fn answer_key(position: Int) -> Text { "{Char(u8(Int('A') + position))}" }
+
+// The key that throws a letter into this route's tray.
+pub fn tray_key(route: Route) -> Text { "{Int(route) + 1}" }
 
 expect number_list([44, 24, 34, 24]) == "24, 34 or 44"
 expect number_list([1, 2, 3, 5, 7, 9, 12, 14]) == "1–3, 5–9 odd, 12 or 14"
