@@ -3,6 +3,8 @@ import widgets/dialog
 import widgets/shortcuts { Command }
 import ../commands { Action }
 import ../desk
+import ../rules/addresses { Route }
+import ../words/phrases { either, tray_key }
 
 pub view Help(keys: [Command<Action>], on.close, on.restart) {
   action start_again() {
@@ -27,6 +29,13 @@ pub view Help(keys: [Command<Action>], on.close, on.restart) {
       "did read with the town's directory, and asks you for the one detail that best separates the routes. "
       "If an address contradicts itself, it offers the likeliest doors. Then look for a note on the envelope, "
       "and find the place on the map."
+    </p>
+    <h3>"Tray keys"</h3>
+    <p class="tray-help">
+      "If you can see the route at a glance, press its key: "
+      "{either(Route.all.map(route => "{tray_key(route)} for {route.title}"))}. "
+      "A key works while the slip asks or offers, if the letter can go that way. It won't forward a "
+      "letter whose name or day is in doubt."
     </p>
     <h3>"Short forms"</h3>
     <ul class="short-forms">

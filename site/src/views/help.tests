@@ -17,6 +17,14 @@ test "the help lists the keys that work now" {
   expect tab.texts(css("li strong")) == ["Look wider (W)", "Return to sender (R)"]
 }
 
+test "the help gives all five tray keys, even when none of them works" {
+  tab = open_tab("/")
+  tab.press("b")
+  tab.click("How it works")
+  keys = "1 for Wren, 2 for Lark, 3 for Robin, 4 for Heron or 5 for Gull."
+  expect tab.has_text(css(".tray-help"), keys)
+}
+
 test "the help explains the short forms" {
   tab = open_tab("/")
   tab.click("How it works")

@@ -9,6 +9,7 @@
 }
 
 .tray {
+  position: relative;
   display: flex;
   flex-direction: column;
   align-items: stretch;
@@ -23,6 +24,9 @@
 button.tray:hover { filter: brightness(1.2) }
 button.tray:focus-visible { outline: 2px solid #fff; outline-offset: 1px }
 .bag { --tray: #d9c49a }
+
+/* The digit is kept off the plate, where it could be taken for the count. */
+.tray .tray-key { position: absolute; top: .3rem; inset-inline-start: .3rem; box-shadow: 0 0 0 1px #fff8 }
 
 .pile { position: relative; display: block; height: 3.4rem }
 

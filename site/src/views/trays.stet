@@ -4,7 +4,7 @@ import ./envelope { Envelope }
 import ../desk
 import ../rules/addresses { Route }
 import ../rules/inquiries { Tray }
-import ../words/phrases { tray_title }
+import ../words/phrases { tray_key, tray_title }
 import ../words/prompts { prompt_for }
 
 // A taller pile would spill out of its tray.
@@ -39,6 +39,7 @@ view TrayButton(tray: Tray, ...button) {
     ...
   >
     <Pile count={count}/>
+    if tray is :route(route) { <kbd class="tray-key">{tray_key(route)}</kbd> }
     <span class="plate">"{tray_title(tray)} " <b>"{count}"</b></span>
   </button>
 }

@@ -17,6 +17,14 @@ test "each letter moves from the bag to one tray, and undo takes it out again" {
   expect tab.count(css(".tray-gull .pile i")) == 4 and tab.count(css(".bag .pile i")) == 0
 }
 
+test "each route's tray shows its digit, and a click on it doesn't throw the letter" {
+  tab = open_tab("/")
+  expect tab.texts(css(".tray kbd")) == ["1", "2", "3", "4", "5"]
+  expect tab.texts(css(".tray.tray-heron kbd")) == ["4"]
+  tab.click(css(".tray.tray-wren kbd"))
+  expect tab.is_visible("The Wren tray") and counts(tab) == "11 0 0 0 0 0 0"
+}
+
 test "a tray opens to show its letters, and keys don't reach the desk meanwhile" {
   tab = open_tab("/")
   sort_up_to(tab, 5)
