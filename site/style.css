@@ -74,6 +74,15 @@ body::before {
 .workspace { display: grid; grid-template-columns: minmax(0, 1fr) minmax(0, 1.08fr); gap: .8rem }
 .office .stack { display: flex; flex-direction: column; gap: .8rem }
 
+/* The orders need this much room for their dates, so the map gives way, and then goes below them.
+   With a wider font or a scroll bar, the names and addresses wrap as well. */
+.workspace.orders { grid-template-columns: minmax(37.5rem, 1fr) minmax(0, 1.08fr) }
+.order-table td:not(.date) { white-space: normal }
+
+@media (width < 62rem) {
+  .workspace.orders { grid-template-columns: minmax(0, 1fr) }
+}
+
 button.primary kbd { border-color: #fff6; background: none; color: inherit }
 
 @media (width < 54rem) {

@@ -82,13 +82,13 @@ pub view Orders() {
     column("person", "Only for"),
     column("from", "Old address"),
     column("to", "New address"),
-    column("first_day", "From"),
-    column("last_day", "Until"),
+    column("first_day", "From", cell_class: "date"),
+    column("last_day", "Until", cell_class: "date"),
   ]
   live table = data_table.table(order_rows, row => "{row.position}", @columns)
   live orders = @table.matching_rows().map(row => town.directory.orders[row.position])
 
-  <div class="workspace">
+  <div class="workspace orders">
     <section class="card stack">
       <header>
         <h2>"Forwarding orders"</h2>
@@ -97,7 +97,7 @@ pub view Orders() {
       <p class="muted">
         "An order is for one person, and for letters postmarked on or between its two dates."
       </p>
-      <data_table.Table table={@table} label="Forwarding orders">
+      <data_table.Table table={@table} label="Forwarding orders" class="order-table">
         view cell(row, field) {
           match field {
             "first_day" => "{day_and_month(row.first_day)}"
