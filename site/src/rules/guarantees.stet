@@ -101,6 +101,34 @@ pub proof fn true_answers_lead_home(inquiry: Inquiry, truth: Truth) {
   }
 }
 
+// After any true answers, the right tray's key works, and it never names the wrong door or gives
+// the wrong label. As with offers, the exception is a letter whose forwarding is still in doubt.
+pub proof fn the_right_key_leads_home(inquiry: Inquiry, truth: Truth) {
+  require truth.agrees_with(inquiry.directory, inquiry.scan, inquiry.search)
+  require every answer in inquiry.answers { answer.is_true(inquiry.directory, truth) }
+  require is_deliverable(inquiry.possible, truth.delivery(inquiry.directory))
+
+  spec right = truth.delivery(inquiry.directory)
+  spec was_reached = inquiry.possible.candidates(inquiry.directory) returns _
+  claim if was_reached and inquiry.stage is :asking(_) | :offering(_) {
+    inquiry.open_routes().has(right.route())
+  }
+
+  claim if was_reached and inquiry.stage is :thrown(pick) and pick.route == right.route() {
+    inquiry.suggestions().has(right)
+      and inquiry.delivery() == if pick.candidates.size == 1 { some(right) } else { none }
+  }
+
+  prove truth.is_among(inquiry.directory, inquiry.possible)
+  is_a_candidate(
+    inquiry.directory, inquiry.possible, truth.door, truth.name, truth.person, truth.day,
+  )
+  if was_reached and inquiry.stage is :asking(_) | :offering(_) {
+    prove deliverable(inquiry.possible, inquiry.possible.candidates(inquiry.directory)).has(right)
+    prove inquiry.suggestions().has(right)
+  }
+}
+
 // A door that's within one mistake of the reading is never out of reach. Either it's been looked
 // for already, or the clerk can look wider, and then no earlier answer is held against it.
 pub proof fn a_mistake_is_within_reach(inquiry: Inquiry, door: Door) {

@@ -83,6 +83,8 @@ pub type Inquiry {
   claim if @stage is :offering(_) | :picked(_) {
     has_asked_all(@directory, @scan, @possible, @unreadable)
   }
+  // Nothing but a tray's own key skips those questions.
+  claim if @stage is :thrown(offer) { @replies.last() == Reply.throw(offer.route) }
   // The questions come to an end. Each reply uses up a possibility or a field, or is the one pick,
   // or returns the letter. Only once can they start again.
   claim @replies.size + most_replies(@stage, @possible, @unreadable)
@@ -130,6 +132,9 @@ spec fn is_justified(stage: Stage, directory: Directory, possible: Possible) -> 
     :picked(offer) => offer.is_drawn_from(deliverable(possible, found))
     :thrown(offer) => offer.is_drawn_from(found)
       and any candidate in offer.candidates { is_deliverable(possible, candidate) }
+      and every candidate in deliverable(possible, found) {
+        candidate.route() != offer.route or offer.candidates.has(candidate)
+      }
     :returned => true
   }
 }
@@ -163,6 +168,12 @@ pub fn Inquiry.can_look_wider(self) -> Bool {
 // The routes whose tray keys work. A key tells nothing of the name or the day, so an order that's
 // in doubt doesn't open the way to its route.
 pub fn Inquiry.open_routes(self) -> List<Route> {
+  claim every route: Route {
+    result.has(route)
+      == (@stage is :asking(_) | :offering(_)
+        and any it in @suggestions() { it.route() == route and is_deliverable(@possible, it) })
+  }
+
   if @tray() is none { routes_of(deliverable(@possible, @suggestions())) } else { [] }
 }
 
@@ -222,6 +233,18 @@ pub fn Inquiry.reply(edit self, reply: Reply) {
 
   claim if reply is :choose(position) and old @stage is :offering(offers) {
     if position < offers.size { @stage == :picked(offers[position]) }
+  }
+
+  // A tray key that works keeps just what was still possible on its route.
+  claim if reply is :throw(route) and old @takes(reply) {
+    @stage is :thrown(offer)
+      and offer.candidates == (old @suggestions()).filter(it => it.route() == route)
+      and @possible == old @possible
+  }
+
+  // It never puts a letter in any tray but its own, or takes one out of a tray.
+  claim if reply is :throw(route) {
+    identical(self, old self) or (old @tray() is none and @tray() == Tray.route(route))
   }
 
   claim @unreadable
@@ -341,6 +364,11 @@ pub fn Inquiry.suggestions(self) -> List<Candidate> {
   }
 
   claim every it in result { @possible.candidates(@directory).has(it) }
+
+  // While the letter waits, none that could be delivered is left out.
+  claim if @stage is :asking(_) | :offering(_) {
+    every it in deliverable(@possible, @possible.candidates(@directory)) { result.has(it) }
+  }
 
   suggested = match @stage {
     :asking(_) | :routed(_) => @possible.candidates(@directory)
