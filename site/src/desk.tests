@@ -111,3 +111,24 @@ test "an old save's letter is asked about again if it may be written short, and 
   tab.press("enter")
   expect title(tab) == "Returned to sender"
 }
+
+// The page wrote this before it had tray keys.
+const before_tray_keys = """
+  \{"bag":2,"position":1,"entries":[
+    \{"stet_version":4,
+      "letter":\{"name":"[Mrs] Pell","number":"7","street":"Pear Row","zone":"1","day":"08"},
+      "replies":[\{"choose":0}],"had_cut_offers":false,"had_no_short_forms":false},
+    \{"stet_version":4,
+      "letter":\{"name":"Kit Lowe","number":"5","street":"Mill [Rd]","zone":"","day":"08"},
+      "replies":["cannot_read"],"had_cut_offers":false,"had_no_short_forms":false}]}
+  """
+
+test "a save from before tray keys opens unchanged, and its waiting letter takes one" {
+  tab = open_tab("/")
+  tab.store(:local, "shift", before_tray_keys)
+  tab.reload()
+  expect choices(tab) == ["5 Mill Lane", "5 Mill Road"] and counts(tab) == "0 0 0 0 0 1 0"
+  tab.press("4")
+  tab.reload()
+  expect title(tab) == "Your choice: Heron" and counts(tab) == "0 0 0 0 1 1 0"
+}
