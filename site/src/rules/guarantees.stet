@@ -119,12 +119,10 @@ pub proof fn the_right_key_leads_home(inquiry: Inquiry, truth: Truth) {
       and inquiry.delivery() == if pick.candidates.size == 1 { some(right) } else { none }
   }
 
-  prove truth.is_among(inquiry.directory, inquiry.possible)
   is_a_candidate(
     inquiry.directory, inquiry.possible, truth.door, truth.name, truth.person, truth.day,
   )
   if was_reached and inquiry.stage is :asking(_) | :offering(_) {
-    prove deliverable(inquiry.possible, inquiry.possible.candidates(inquiry.directory)).has(right)
     prove inquiry.suggestions().has(right)
   }
 }
