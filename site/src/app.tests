@@ -1,5 +1,5 @@
-import test_tabs { css, open_tab }
-import ./clerk { press_each, sort_up_to, title }
+import test_tabs { BrowserTab, css, open_tab }
+import ./clerk { counts, press_each, sort_up_to, title }
 
 with test_tabs
 
@@ -33,6 +33,62 @@ test "Enter takes the next letter wherever the focus is, unless it's on another 
   tab.click(css(".map"))
   tab.press("enter")
   expect title(tab) == "Which house number is it?"
+}
+
+// In the first bag, these are on the slip for Arthur Bloom's letter and for Dr Wynn Hale's.
+const second_title = "Routed without asking: Robin"
+const third_title = "Which house number is it?"
+
+fn tab_to(tab: BrowserTab, button: Str) {
+  for _ in 0..20 {
+    tab.press("tab")
+    if tab.is_focused(button) { return }
+  }
+
+  panic("Tab doesn't reach the button")
+}
+
+test "Enter doesn't repeat a click on Undo" {
+  tab = open_tab("/")
+  press_each(tab, "b enter r")
+  tab.click("Undo")
+  tab.press("enter")
+  expect title(tab) == third_title and counts(tab) == "9 1 0 1 0 0 0"
+  tab.press("a")
+  tab.click("Undo")
+  tab.press("enter")
+  expect title(tab) == third_title and counts(tab) == "9 1 0 1 0 0 0"
+}
+
+test "Enter takes the next letter after a zoom, or a look in the directory" {
+  tab = open_tab("/")
+  tab.press("b")
+  for button in each("Zoom in", "Zoom in,Zoom out", "Streets,Desk").split(',') { tab.click(button) }
+  tab.press("enter")
+  expect title(tab) == second_title
+}
+
+test "Enter takes the next letter after a look in a tray or the help, however that's closed" {
+  tab = open_tab("/")
+  tab.press("b")
+  tab.click(each("Wren, 1 letter", "How it works"))
+  match each("escape", "enter", "tab escape", "") {
+    "" => tab.click("Close")
+    keys => press_each(tab, keys)
+  }
+
+  expect title(tab) == "That settles it: Wren" and tab.count(css("dialog")) == 0
+  tab.press("enter")
+  expect title(tab) == second_title and tab.count(css("dialog")) == 0
+}
+
+test "a button that's reached with Tab takes Enter, even after a click elsewhere" {
+  tab = open_tab("/")
+  tab.press("b")
+  if each(false, true) { tab.click("Zoom in") }
+  tab_to(tab, "Return to sender")
+  tab.press("enter")
+  expect title(tab) == "Returned to sender" and counts(tab) == "11 0 0 0 0 0 1"
 }
 
 test "a key that's held down answers only one question" {
