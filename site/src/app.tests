@@ -1,5 +1,8 @@
+import json
 import test_tabs { BrowserTab, css, open_tab }
 import ./clerk { counts, press_each, sort_up_to, title }
+import ./mail/saves { Save }
+import ./mail/shifts { Shift }
 
 with test_tabs
 
@@ -89,6 +92,44 @@ test "a button that's reached with Tab takes Enter, even after a click elsewhere
   tab_to(tab, "Return to sender")
   tab.press("enter")
   expect title(tab) == "Returned to sender" and counts(tab) == "11 0 0 0 0 0 1"
+}
+
+fn saved_text(tab: BrowserTab) -> Text {
+  tab.stored(:local, "shift") else panic("nothing was saved")
+}
+
+fn saved_shift(tab: BrowserTab) -> Shift { json.decode<Save>(saved_text(tab)).resume() }
+
+// Tab finds the controls, so one that's added later is tried too.
+test "after a click or a tap on any control, Enter only moves on from a letter that has a tray" {
+  set_time_limit(240s)
+  tab = open_tab("/")
+
+  // The letter is in a tray, is offered, or has two questions to come. Each has answers to undo.
+  (number, keys, by_finger) = each((2, "w", false), (5, "", false), (12, "", false), (2, "w", true))
+  sort_up_to(tab, number)
+  press_each(tab, keys)
+  start = saved_text(tab)
+  for stops in 1..40 {
+    tab.store(:local, "shift", start)
+    tab.reload()
+    tab.focus("Desk")
+    for _ in 0..stops { tab.press("tab") }
+    is_last = tab.is_focused(css(".tray.tray-returns"))
+    if by_finger { tab.tap(css(":focus")) } else { tab.click(css(":focus")) }
+    if tab.count(css("dialog")) > 0 { tab.press("escape") }
+
+    var expected = saved_shift(tab)
+    expected.take_next()
+    tab.key_down("enter")
+    expect saved_shift(tab) == expected and tab.count(css("dialog")) == 0
+    tab.key_repeat("enter")
+    tab.key_up("enter")
+    expect saved_shift(tab) == expected and tab.count(css("dialog")) == 0
+    if is_last { return }
+  }
+
+  panic("Tab doesn't reach the last tray")
 }
 
 test "a key that's held down answers only one question" {
