@@ -24,13 +24,33 @@ view Page() {
   var listener = shortcuts.Listener()
   live keys = commands_for(desk.shift)
 
-  fn press(key: KeyEvent) {
-    // The clerk mustn't answer a question that's out of sight, or one that a held key has just
-    // brought up.
-    if @screen != :desk or key.repeat { return }
+  // A click leaves the focus on its button, and a dialog gives it back there. `:focus-visible`
+  // can't tell that from Tab, since any key turns it on.
+  var is_focus_from_pointer = false
 
-    // On a button, Enter belongs to that button.
-    if key.key == "Enter" and not Window.find("button:focus", "id").is_empty() { return }
+  // A handler on the page wouldn't hear a press that's inside a dialog.
+  task notice_pointer {
+    loop {
+      await Window.wait_for(["pointerdown"])
+      @is_focus_from_pointer = true
+    }
+  }
+
+  fn press(key: KeyEvent) {
+    // With another key held, Tab switches windows, and leaves the focus where it was.
+    if key.key == "Tab" and not (key.ctrl or key.alt or key.meta) { @is_focus_from_pointer = false }
+
+    // The clerk mustn't answer a question that's out of sight.
+    if @screen != :desk { return }
+
+    // Enter belongs to a button only if the clerk came to it by the keyboard.
+    if key.key == "Enter" and not Window.find("button:focus", "id").is_empty() {
+      if not @is_focus_from_pointer { return }
+      key.prevent_default()
+    }
+
+    // The clerk mustn't answer a question that a held key has just brought up.
+    if key.repeat { return }
     if @listener.press(key, @keys) is some(action) { run(action) }
   }
 

@@ -24,7 +24,7 @@ test "keys don't answer a question that's out of sight" {
   expect title(tab) == "That settles it: Wren"
 }
 
-test "Enter takes the next letter wherever the focus is, unless it's on another button" {
+test "Enter takes the next letter wherever the focus is, unless the keyboard put it on a button" {
   tab = open_tab("/")
   tab.press("b")
   tab.press_in("Undo", "enter")
@@ -92,6 +92,25 @@ test "a button that's reached with Tab takes Enter, even after a click elsewhere
   tab_to(tab, "Return to sender")
   tab.press("enter")
   expect title(tab) == "Returned to sender" and counts(tab) == "11 0 0 0 0 0 1"
+}
+
+test "a click in a dialog gives Enter back to the desk, though Tab led to the dialog" {
+  tab = open_tab("/")
+  tab.press("b")
+  tab_to(tab, "Wren, 1 letter")
+  tab.press("enter")
+  tab.click("Close")
+  tab.press("enter")
+  expect title(tab) == second_title and tab.count(css("dialog")) == 0
+}
+
+test "switching windows doesn't count as reaching a button with Tab" {
+  tab = open_tab("/")
+  press_each(tab, "b enter r")
+  tab.click("Undo")
+  tab.press(each("alt+tab", "ctrl+tab", "meta+tab"))
+  tab.press("enter")
+  expect title(tab) == third_title
 }
 
 fn saved_text(tab: BrowserTab) -> Text {
