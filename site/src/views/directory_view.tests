@@ -1,4 +1,4 @@
-import test_tabs { css, open_tab, wait }
+import test_tabs { BrowserTab, css, open_tab, wait }
 
 with test_tabs
 
@@ -12,6 +12,56 @@ test "searching the streets lists their stretches and lights their doors" {
   expect tab.texts(css("td"))
     == ["Quay Side", "1–15 odd", "3", "Heron", "Quay Side", "17–31 odd", "4", "Gull"]
   expect tab.count(css(".house.lit")) == 16
+}
+
+fn open_streets() -> BrowserTab {
+  tab = open_tab("/")
+  tab.click("Streets")
+  tab
+}
+
+// Gives the rows that are found, and how many doors are lit.
+fn search_streets(tab: BrowserTab, search: Str) -> (List<Text>, Int) {
+  tab.type("Search the streets", search)
+  wait(1s)
+  (tab.texts(css("tr:has(.route-badge)")), tab.count(css(".house.lit")))
+}
+
+test "an address finds its own row and lights its own door, however it's written" {
+  tab = open_streets()
+  for (search, row, address) in [
+    ("5 Station Road", "Station Road 1–11 odd 2 Lark", "5 Station Road"),
+    ("5 station", "Station Road 1–11 odd 2 Lark", "5 Station Road"),
+    ("4 High Street", "High Street 2–16 even 1 Wren", "4 High Street"),
+    ("17 High St", "High Street 1–31 odd 1 Wren", "17 High Street"),
+    ("No. 18a high st.", "High Street 18–32 even 1 Robin", "18 High Street"),
+  ] {
+    expect search_streets(tab, search) == ([row], 1)
+    expect tab.attribute(css(".house.lit"), "data-address") == address
+  }
+}
+
+test "the start of a street finds each door that there is, and no mistake is suspected" {
+  tab = open_streets()
+  (lane, road) = ("Mill Lane 1–31 odd 1 Wren", "Mill Road 1–15 odd 3 Heron")
+  expect search_streets(tab, "5 Mill") == ([lane, road], 2)
+  expect search_streets(tab, "17 Mill") == ([lane], 1)
+  for search in ["17 Mill Rd", "0 Mill Lane", "2 Quay Side"] {
+    expect search_streets(tab, search) == ([], 0) and tab.is_visible("No results")
+  }
+
+  tab.click("Clear filters")
+  expect tab.value("Search the streets").is_empty() and tab.count(css(".house.lit")) == 380
+}
+
+test "a street that's written short finds the same rows as in full" {
+  rows: List<Text> = ["Mill Road 1–15 odd 3 Heron", "Mill Road 2–16 even 3 Heron"]
+  expect search_streets(open_streets(), each("Mill Road", "Mill Rd")) == (rows, 16)
+}
+
+test "a search that isn't an address goes by the table's words" {
+  (rows, lit) = search_streets(open_streets(), each("Gull", "4 Gull"))
+  expect rows.size == 10 and rows.all(row => row.ends_with(" 4 Gull")) and lit == 66
 }
 
 test "searching the orders lists them and draws each move" {
