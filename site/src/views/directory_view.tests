@@ -1,4 +1,5 @@
 import test_tabs { BrowserTab, css, open_tab, wait }
+import ../town/town
 
 with test_tabs
 
@@ -38,6 +39,19 @@ test "an address finds its own row and lights its own door, however it's written
   ] {
     expect search_streets(tab, search) == ([row], 1)
     expect tab.attribute(css(".house.lit"), "data-address") == address
+  }
+}
+
+test "a door in any row of the directory finds its own zone and route, and lights only itself" {
+  set_time_limit(240s)
+  tab = open_streets()
+  for i, stretch in town.directory.stretches {
+    doors = stretch.doors()
+    door = doors[i % doors.size]
+    (rows, lit) = search_streets(tab, door.address())
+    expect (rows.size, lit) == (1, 1)
+    expect rows[0].starts_with(door.street) and rows[0].ends_with(" {door.zone} {door.route.title}")
+    expect tab.attribute(css(".house.lit"), "data-address") == door.address()
   }
 }
 
