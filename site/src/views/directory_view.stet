@@ -1,15 +1,26 @@
 // The directory's two books. The map follows whatever each is searched for.
 import fields
 import time { Date }
-import extra/data_table { column }
+import extra/data_table { Query, column }
 import ./route_badge { RouteBadge }
 import ./town_map { TownMap }
 import ../drawing/pins { Highlights }
+import ../rules/addresses { Door }
+import ../rules/lookups { look_up }
 import ../town/town
 import ../words/phrases { day_and_month, number_list }
 
-// `position` is the row's place in the directory.
-data StreetRow { position: Size, street: Text, numbers: Text, zone: Int, route: Text }
+// `position` is the row's place in the directory. The table keeps only the rows that have a
+// search's words, so one that was looked up has them in `found_by`, which isn't drawn.
+data StreetRow {
+  position: Size,
+  street: Text,
+  numbers: Text,
+  zone: Int,
+  route: Text,
+  found_by: Text = "",
+}
+
 StreetRow is fields.Fields
 
 const street_rows = List.filled_by(town.directory.stretches.size, position => {
@@ -24,16 +35,32 @@ const street_rows = List.filled_by(town.directory.stretches.size, position => {
   }
 })
 
+fn rows_with(doors: [Door], search: Str) -> List<StreetRow> {
+  street_rows
+    .filter(row => doors.any(door => town.directory.stretches[row.position].has(door)))
+    .map(row => StreetRow { ..row, found_by: search })
+}
+
 pub view Streets() {
+  var query = Query {}
+  live looked_up = look_up(town.directory, @query.search)
+  live rows = if @looked_up is some(doors) { rows_with(doors, @query.search) } else { street_rows }
   live columns = [
-    column("street", "Street"),
+    column("street", "Street", also_shows: ["found_by"]),
     column("numbers", "Numbers", sortable: false),
     column("zone", "Zone"),
     column("route", "Route"),
   ]
-  live table = data_table.table(street_rows, row => "{row.position}", @columns, is_paged: false)
-  live doors =
-    @table.matching_rows().flat_map(row => town.directory.stretches[row.position].doors())
+  live table = data_table.table(
+    @rows,
+    row => "{row.position}",
+    @columns,
+    @query,
+    is_paged: false,
+    on.query: @query = value,
+  )
+  live doors = @looked_up
+    else @table.matching_rows().flat_map(row => town.directory.stretches[row.position].doors())
 
   <div class="workspace">
     <section class="card stack">

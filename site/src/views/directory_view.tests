@@ -68,6 +68,15 @@ test "the start of a street finds each door that there is, and no mistake is sus
   expect tab.value("Search the streets").is_empty() and tab.count(css(".house.lit")) == 380
 }
 
+test "the rows for an address can be sorted, and the search stays as it was typed" {
+  tab = open_streets()
+  search = "05 ,\u{a0}MILL "
+  expect search_streets(tab, search).1 == 2
+  tab.click("Route")
+  expect tab.texts(css("td .route-badge")) == ["Heron", "Wren"]
+  expect tab.value("Search the streets") == search
+}
+
 test "a street that's written short finds the same rows as in full" {
   rows: List<Text> = ["Mill Road 1–15 odd 3 Heron", "Mill Road 2–16 even 3 Heron"]
   expect search_streets(open_streets(), each("Mill Road", "Mill Rd")) == (rows, 16)
