@@ -83,6 +83,13 @@ body::before {
   .workspace.orders { grid-template-columns: minmax(0, 1fr) }
 }
 
+/* The streets' columns take only the room that they need, so that all four fit on a phone. */
+.street-table table { table-layout: auto; min-width: 0 }
+.street-table :is(th, td):not(:first-child) { padding-inline: .5rem }
+
+/* These wrap when they must, so that the last column is never cut off. */
+:is(.street-table, .report) td { white-space: normal }
+
 button.primary kbd { border-color: #fff6; background: none; color: inherit }
 
 @media (width < 54rem) {

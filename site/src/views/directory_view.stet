@@ -68,7 +68,13 @@ pub view Streets() {
         <h2>"Streets"</h2>
         <data_table.Search table={@table} label="Search the streets"/>
       </header>
-      <data_table.Table table={@table} label="Streets" cards={false} style.max-height="32rem">
+      <data_table.Table
+        table={@table}
+        label="Streets"
+        class="street-table"
+        cards={false}
+        style.max-height="32rem"
+      >
         view cell(row, field) {
           match field {
             "route" => <RouteBadge route={town.directory.stretches[row.position].route}/>
