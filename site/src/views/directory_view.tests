@@ -110,6 +110,45 @@ test "searching the orders lists them and draws each move" {
   expect tab.count(css(".move")) == 1
 }
 
+fn open_orders() -> BrowserTab {
+  tab = open_tab("/")
+  tab.click("Forwarding")
+  tab
+}
+
+fn movers(tab: BrowserTab) -> List<Text> {
+  tab.texts(css(".order-table tr:has(td.date) td:first-child"))
+}
+
+fn search_orders(tab: BrowserTab, search: Str) -> List<Text> {
+  tab.type("Search the orders", search)
+  wait(1s)
+  movers(tab)
+}
+
+test "the orders are found by their dates as the table shows them, and in no other form" {
+  tab = open_orders()
+  expect search_orders(tab, "June") == [
+    "Mr Tom Ashby", "Miss Nora Finch", "Mr Hugh Marsh", "Miss Ava Quill", "Mrs May Okafor",
+    "Mr Sam Tully",
+  ]
+  expect tab.count(css(".move")) == 6
+  for search in ["16 June", "30 September", "Finch June"] {
+    expect search_orders(tab, search) == ["Miss Nora Finch"]
+  }
+
+  expect search_orders(tab, "May") == ["Mrs Ida Pell", "Mrs May Okafor"]
+  for search in ["06-16", "1962"] { expect search_orders(tab, search).is_empty() }
+}
+
+test "the orders are sorted by date, and not by its words" {
+  (heading, first, last) =
+    each(("From", "Mrs May Okafor", "Mr Sam Tully"), ("Until", "Mr Tom Ashby", "Miss Ava Quill"))
+  tab = open_orders()
+  tab.click(heading)
+  expect movers(tab).first() == first and movers(tab).last() == last
+}
+
 test "Forwarding gives each mover's title, and says who stayed" {
   tab = open_tab("/")
   tab.click("Forwarding")
