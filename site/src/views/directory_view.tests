@@ -141,6 +141,20 @@ test "the orders are found by their dates as the table shows them, and in no oth
   for search in ["06-16", "1962"] { expect search_orders(tab, search).is_empty() }
 }
 
+test "each word of the orders, and each digit, finds just the rows that show it" {
+  set_time_limit(240s)
+  tab = open_orders()
+  (rows, names) = (tab.texts(css(".order-table tr:has(td.date)")), movers(tab))
+  expect rows.size == 9
+  words = "{rows.join(" ")} 0 1 2 3 4 5 6 7 8 9".lower_ascii()
+  for word in Set.of(words.words().list()) {
+    showing = names.filter(
+      name => rows.any(row => row.starts_with(name) and row.lower_ascii().contains(word))
+    )
+    expect (word, search_orders(tab, word)) == (word, showing)
+  }
+}
+
 test "the orders are sorted by date, and not by its words" {
   (heading, first, last) =
     each(("From", "Mrs May Okafor", "Mr Sam Tully"), ("Until", "Mr Tom Ashby", "Miss Ava Quill"))
