@@ -87,6 +87,7 @@ pub view Streets() {
   </div>
 }
 
+// The table sorts by the two days, and searches `dates`, which has them as they're drawn.
 data OrderRow {
   position: Size,
   person: Text,
@@ -94,6 +95,7 @@ data OrderRow {
   to: Text,
   first_day: Date,
   last_day: Date,
+  dates: Text,
 }
 
 OrderRow is fields.Fields
@@ -107,16 +109,17 @@ const order_rows = List.filled_by(town.directory.orders.size, position => {
     to: order.to.address(),
     first_day: order.first_day,
     last_day: order.last_day,
+    dates: "{day_and_month(order.first_day)} {day_and_month(order.last_day)}",
   }
 })
 
 pub view Orders() {
   live columns = [
-    column("person", "Only for"),
+    column("person", "Only for", also_shows: ["dates"]),
     column("from", "Old address"),
     column("to", "New address"),
-    column("first_day", "From", cell_class: "date"),
-    column("last_day", "Until", cell_class: "date"),
+    column("first_day", "From", cell_class: "date", searchable: false),
+    column("last_day", "Until", cell_class: "date", searchable: false),
   ]
   live table = data_table.table(order_rows, row => "{row.position}", @columns)
   live orders = @table.matching_rows().map(row => town.directory.orders[row.position])
