@@ -1,4 +1,4 @@
-import test_tabs { open_tab }
+import test_tabs { BrowserTab, open_tab }
 import ./clerk { choices, counts, labels, press_each, sort_up_to, title }
 
 with test_tabs
@@ -56,6 +56,45 @@ test "an old save's letter is asked about again if its answers have moved, and t
   expect title(tab) == "That settles it: Robin"
   tab.press("enter")
   expect title(tab) == "That settles it: Wren"
+}
+
+// The first version offered 5 Mill Lane and 5 Mill Road. The clerk replied, and pressed Enter.
+fn open_first_version(reply: Str) -> BrowserTab {
+  save = """
+    \{"bag":1,"position":1,"entries":[
+      \{"letter":\{"name":"Kit Lowe","number":"5","street":"Mill Rd","zone":"","day":"08",
+        "month":6,"note":"","home":"unknown","style":7},"replies":[{reply}]},
+      \{"letter":\{"name":"Edith Crane","number":"1[4]","street":"[Mi]ll Lane","zone":"?","day":"04",
+        "home":\{"door":\{"number":14,"street":"Mill Lane","zone":1,"route":"wren"}}},"replies":[]}]}
+    """
+
+  tab = open_tab("/")
+  tab.store(:local, "shift", save)
+  tab
+}
+
+test "a letter that the clerk returned on the first version is still returned" {
+  tab = open_first_version(`"send_back"`)
+  for _ in 0..2 {
+    tab.reload()
+    expect title(tab) == "Which street is it?" and counts(tab) == "0 0 0 0 0 0 1"
+  }
+
+  tab.press("b")
+  tab.reload()
+  expect counts(tab) == "0 1 0 0 0 0 1"
+}
+
+test "a letter that loses its answer from the first version comes back, though it needs none" {
+  tab = open_first_version(`{"choose":0}`)
+  for _ in 0..2 {
+    tab.reload()
+    expect title(tab) == "Routed without asking: Heron" and counts(tab) == "1 0 0 0 1 0 0"
+  }
+
+  tab.press("enter")
+  tab.reload()
+  expect title(tab) == "Which street is it?" and counts(tab) == "0 0 0 0 1 0 0"
 }
 
 // The second version cut long lists to six. The second offer here was 3 Pear Row, which is Wren's.
