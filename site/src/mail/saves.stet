@@ -65,6 +65,8 @@ fn may_be_written_short(scan: Scan) -> Bool {
 pub Entry is Json {
   version = 4
   fn upgrade(take old: EntryV3) -> Entry {
+    claim result.letter == old.letter and result.replies == old.replies
+
     Entry {
       letter: old.letter,
       replies: old.replies,
@@ -79,6 +81,8 @@ data EntryV3 { letter: Letter, replies: List<Reply> = [], had_cut_offers: Bool =
 pub EntryV3 is Json {
   version = 3
   fn upgrade(take old: EntryV2) -> EntryV3 {
+    claim result.letter == old.letter and result.replies == old.replies
+
     EntryV3 { letter: old.letter, replies: old.replies, had_cut_offers: true }
   }
 }
@@ -88,6 +92,8 @@ data EntryV2 { letter: Letter, replies: List<Reply> = [] }
 pub EntryV2 is Json {
   version = 2
   fn upgrade(take old: EntryV1) -> EntryV2 {
+    claim result.letter == old.letter and result.replies == old.replies
+
     EntryV2 { letter: old.letter, replies: if old.has_moved_answers() { [] } else { old.replies } }
   }
 }
@@ -115,6 +121,21 @@ pub fn Save.of(bag: BagNumber, shift: Shift) -> Save {
 // A letter that has lost its answers comes back to the desk, even if it now needs none, so that it
 // doesn't change trays unseen.
 pub fn Save.resume(self) -> Shift {
+  claim result.cases.size == @entries.size
+  claim every i, entry in @entries { result.cases[i].letter == entry.letter }
+
+  // A letter that the clerk returned is still returned.
+  claim every i, entry in @entries {
+    if entry.replies.has(:send_back) { result.cases[i].inquiry.stage is :returned }
+  }
+
+  // Any other that's past the desk has every reply that the clerk gave it.
+  claim every i, entry in @entries {
+    if i < result.position and not entry.replies.has(:send_back) {
+      result.cases[i].inquiry.replies == entry.replies
+    }
+  }
+
   reopened = @entries.find_where(it => it.has_stale_answers() and not it.replies.has(:send_back))
   Shift(@entries.map(entry => entry.resume()), position: min(@position, reopened else @position))
 }

@@ -1,5 +1,6 @@
 import crc
 import ../rules/addresses { Route }
+import ../rules/inquiries { Tray }
 import ../words/prompts { prompt_for }
 
 type Step = choose(Bool) | cannot_read | send_back | look_wider | throw(Route) | next | undo | add
@@ -89,6 +90,49 @@ test "a letter whose old answer is dropped comes back to the desk, even if it no
   // The old page offered 5 Mill Lane and 5 Mill Road.
   shift = from_version_3(posted("Kit Lowe", "5", "Mill Rd", ""), [:choose(0)])
   expect shift.position == 0 and shift.cases[0].inquiry.stage == :routed(:heron)
+}
+
+// The first four are as a clerk might write them, and the rest are from a bag.
+const old_letters = [
+  posted("Kit Lowe", "5", "Mill Rd", ""),
+  posted("Kit Lowe", "5", "Bell Street", "4"),
+  posted("[Mrs] Pell", "7", "Pear Row", "1"),
+  posted("Kit Lowe", "[7]", "Pea? Row", ""),
+] + bags.pack(1)
+
+type Version = Int where 1 <= it <= 4
+type Decision = first | second | cannot_read | send_back | look_wider
+
+table reply_for(decision: Decision) -> Reply {
+  :first       => :choose(0)
+  :second      => :choose(1)
+  :cannot_read => :cannot_read
+  :send_back   => :send_back
+  :look_wider  => :look_wider
+}
+
+data OldEntry { letter: Letter, replies: List<Reply> }
+OldEntry is Json
+
+test "whichever version saved a shift, it opens at the first letter that waits or lost an answer" (
+  version: Version,
+  drawn: [(u8, List<Decision>); 3],
+) {
+  entries = drawn.map(((pick, decisions)) => {
+    letter = old_letters[pick % old_letters.size]
+    OldEntry { letter, replies: decisions.map(decision => reply_for(decision)) }
+  })
+
+  marked: Text = if version == 1 { `{"letter"` } else { "\{\"stet_version\":{version},\"letter\"" }
+  text = json.encode(entries).replace(`{"letter"`, marked)
+  shift = json.decode_saved<Save>("\{\"bag\":1,\"position\":3,\"entries\":{text}}").resume()
+  for i, entry in entries {
+    inquiry = shift.cases[i].inquiry
+    is_returned = entry.replies.has(:send_back)
+    expect (inquiry.tray() == Tray.returns) == is_returned
+    stands = is_returned or (inquiry.tray() is not none and inquiry.replies == entry.replies)
+    if i <= shift.position { expect stands == (i < shift.position) }
+  }
 }
 
 test "every old answer to the first bag is kept" {
