@@ -17,12 +17,13 @@ pub type BagNumber = Int where it >= 1
 data Entry {
   letter: Letter,
   replies: List<Reply> = [],
+  had_moved_answers: Bool = false,
   had_cut_offers: Bool = false,
   had_no_short_forms: Bool = false,
 }
 
 // Old replies are dropped here and not in `upgrade`, since all that it calls has to stay as it is
-// for good.
+// for good, and `Save.resume` has to see what was lost.
 fn Entry.resume(self) -> Case {
   // W and R mean the same whatever is on the slip.
   if @has_stale_answers() {
@@ -40,12 +41,12 @@ fn Entry.resume(self) -> Case {
   Case(@letter, replies: @replies)
 }
 
-// Before version 4, nothing was read as a short form. So a letter that may have one had other
-// slips.
+// Some letters had other slips in version 1. So did any that may have a short form, before
+// version 4.
 fn Entry.has_stale_answers(self) -> Bool {
-  @had_no_short_forms
-    and @replies.any(reply => reply is :choose(_) | :cannot_read)
-    and may_be_written_short(@letter.scan_as_written())
+  @replies.any(reply => reply is :choose(_) | :cannot_read)
+    and (@had_moved_answers
+      or (@had_no_short_forms and may_be_written_short(@letter.scan_as_written())))
 }
 
 fn may_be_written_short(scan: Scan) -> Bool {
@@ -70,31 +71,42 @@ pub Entry is Json {
     Entry {
       letter: old.letter,
       replies: old.replies,
+      had_moved_answers: old.had_moved_answers,
       had_cut_offers: old.had_cut_offers,
       had_no_short_forms: true,
     }
   }
 }
 
-data EntryV3 { letter: Letter, replies: List<Reply> = [], had_cut_offers: Bool = false }
+data EntryV3 {
+  letter: Letter,
+  replies: List<Reply> = [],
+  had_moved_answers: Bool = false,
+  had_cut_offers: Bool = false,
+}
 
 pub EntryV3 is Json {
   version = 3
   fn upgrade(take old: EntryV2) -> EntryV3 {
     claim result.letter == old.letter and result.replies == old.replies
 
-    EntryV3 { letter: old.letter, replies: old.replies, had_cut_offers: true }
+    EntryV3 {
+      letter: old.letter,
+      replies: old.replies,
+      had_moved_answers: old.had_moved_answers,
+      had_cut_offers: true,
+    }
   }
 }
 
-data EntryV2 { letter: Letter, replies: List<Reply> = [] }
+data EntryV2 { letter: Letter, replies: List<Reply> = [], had_moved_answers: Bool = false }
 
 pub EntryV2 is Json {
   version = 2
   fn upgrade(take old: EntryV1) -> EntryV2 {
     claim result.letter == old.letter and result.replies == old.replies
 
-    EntryV2 { letter: old.letter, replies: if old.has_moved_answers() { [] } else { old.replies } }
+    EntryV2 { letter: old.letter, replies: old.replies, had_moved_answers: old.has_moved_answers() }
   }
 }
 
@@ -118,8 +130,8 @@ pub fn Save.of(bag: BagNumber, shift: Shift) -> Save {
   Save { bag, position: shift.position, entries }
 }
 
-// A letter that has lost its answers comes back to the desk, even if it now needs none, so that it
-// doesn't change trays unseen.
+// A letter that has lost an answer comes back to the desk, even if it now needs none, so that it
+// doesn't change trays unseen. One that's returned stays so, whatever was answered before that.
 pub fn Save.resume(self) -> Shift {
   claim result.cases.size == @entries.size
   claim every i, entry in @entries { result.cases[i].letter == entry.letter }
@@ -136,6 +148,12 @@ pub fn Save.resume(self) -> Shift {
     }
   }
 
-  reopened = @entries.find_where(it => it.has_stale_answers() and not it.replies.has(:send_back))
-  Shift(@entries.map(entry => entry.resume()), position: min(@position, reopened else @position))
+  cases = @entries.map(entry => entry.resume())
+  for i, entry in @entries {
+    if cases[i].inquiry.replies != entry.replies and not entry.replies.has(:send_back) {
+      return Shift(cases, position: min(@position, i))
+    }
+  }
+
+  Shift(cases, position: @position)
 }

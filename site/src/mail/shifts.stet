@@ -10,9 +10,14 @@ pub type Case { pub readonly letter: Letter, pub readonly inquiry: Inquiry }
 
 pub fn Case.new(take letter: Letter, replies: [Reply] = []) -> Case {
   claim result.letter == letter
+  claim (result.inquiry.stage is :returned) == replies.has(:send_back)
 
   var inquiry = Inquiry(town.directory, letter.scan())
-  for reply in replies { inquiry.reply(reply) }
+  for i, reply in replies {
+    invariant (inquiry.stage is :returned) == replies[..i].has(:send_back)
+
+    inquiry.reply(reply)
+  }
 
   Case { letter, inquiry }
 }
