@@ -35,6 +35,16 @@ test "a save that has been tampered with can't skip a letter, and one that's rui
   expect title(tab) == "Which street is it?"
 }
 
+test "a save that can't be read gives bag 1, and is put aside at the next save" {
+  unreadable = each(`{"bag":3,"posi`, third_version.replace(`version":3`, `version":9`))
+  tab = open_tab("/")
+  tab.store(:local, "shift", unreadable)
+  tab.reload()
+  expect counts(tab) == "11 0 0 0 0 0 0" and tab.stored(:local, "shift") == unreadable
+  tab.press("b")
+  expect tab.stored(:local, "shift.unread") == unreadable
+}
+
 // In the first version of the save, the first answer for this letter was "18, 28, 38 or 48".
 const first_version = """
   \{"bag":2,"position":1,"entries":[

@@ -92,6 +92,12 @@ test "a letter whose old answer is dropped comes back to the desk, even if it no
   expect shift.position == 0 and shift.cases[0].inquiry.stage == :routed(:heron)
 }
 
+test "an old letter that was routed without asking goes by today's rules, and doesn't come back" {
+  // The old page put this in Wren.
+  shift = from_version_3(posted("Mrs Pell", "7", "Pear Row", "1"), [])
+  expect shift.position == 1 and shift.cases[0].inquiry.stage == :routed(:gull)
+}
+
 // The first four are as a clerk might write them, and the rest are from a bag.
 const old_letters = [
   posted("Kit Lowe", "5", "Mill Rd", ""),
