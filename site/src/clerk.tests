@@ -21,9 +21,9 @@ pub fn press_each(tab: BrowserTab, keys: Str) {
 // The right keys for each letter of the first bag.
 const right_keys = ["b", "", "b", "", "b", "b", "r", "b", "", "x b", "", "b a"]
 
-// Sorts letters correctly from the start, until the one with this number is on the desk.
-pub fn sort_up_to(tab: BrowserTab, number: Int) {
-  for keys in right_keys[..number - 1] { press_each(tab, "{keys} enter") }
+// Sorts letters correctly, until the one with this number is on the desk.
+pub fn sort_up_to(tab: BrowserTab, number: Int, from: Int = 1) {
+  for keys in right_keys[from - 1..number - 1] { press_each(tab, "{keys} enter") }
 }
 
 pub fn write(tab: BrowserTab, name: Str, number: Str, street: Str, zone: Str) {

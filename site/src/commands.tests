@@ -1,6 +1,6 @@
 import test_tabs { css, open_tab }
 import ./clerk {
-  choices, counts, explanation, labels, open_with, press_each, sort_up_to, title, tray_keys,
+  choices, counts, explanation, labels, open_with, press_each, sort_up_to, title, tray_keys, write,
 }
 import ./mail/letters { Letter }
 import ./mail/shifts { Case }
@@ -211,6 +211,21 @@ test "tray keys do nothing behind a dialog or another tab" with test_tabs {
   expect title(tab) == "Which street is it?"
   tab.press("1")
   expect title(tab) == "Your choice: Wren"
+}
+
+test "U follows the order of the letters, and not of the answers" with test_tabs {
+  tab = open_tab("/")
+  tab.press("x")
+  write(tab, "Kit Lowe", "5", "Mill [Road]", "")
+  tab.type("Posted on", "08")
+  tab.click("Put it on the desk")
+  press_each(tab, "4 enter")
+  expect title(tab) == "Which zone is it?"
+  tab.press("u")
+  expect title(tab) == "Which street is it?" and counts(tab) == "11 0 0 0 1 0 0"
+  tab.press("u")
+  expect title(tab) == "Which street is it?" and counts(tab) == "12 0 0 0 0 0 0"
+  expect choices(tab) == ["Mill Lane", "Mill Road"]
 }
 
 // Whether the keys that work at the desk lead to this tray. The clerk picks only a choice that has

@@ -1,5 +1,7 @@
 import test_tabs { BrowserTab, css, open_tab }
-import ../clerk { choices, counts, explanation, labels, press_each, sort_up_to, title, write }
+import ../clerk {
+  choices, counts, explanation, labels, open_with, press_each, sort_up_to, title, write,
+}
 
 with test_tabs
 
@@ -67,6 +69,18 @@ test "a draft lasts while the directory is open" {
   tab.click("Forwarding")
   tab.click("Write a letter")
   expect tab.value("Street") == "Rope"
+}
+
+test "a letter with no name is for the occupier, and outlasts a reload, though the draft doesn't" {
+  tab = open_with("7", "Pear Row", "1", name: "")
+  for _ in 0..2 {
+    expect tab.texts(css("samp")) == ["The Occupier · 7 Pear Row · Tidewell 1 · 08 Jun"]
+    expect title(tab) == "Routed without asking: Wren" and labels(tab).is_empty()
+    tab.reload()
+  }
+
+  tab.click("Write a letter")
+  expect tab.value("Name") == "Joan Rudd"
 }
 
 test "each example shows a different kind of trouble" {

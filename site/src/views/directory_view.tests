@@ -68,6 +68,15 @@ test "the start of a street finds each door that there is, and no mistake is sus
   expect tab.value("Search the streets").is_empty() and tab.count(css(".house.lit")) == 380
 }
 
+test "a number and one letter are an address" {
+  rows: List<Text> = [
+    "High Street 1–31 odd 1 Wren",
+    "Hill Lane 1–31 odd 2 Lark",
+    "Hill Road 1–11 odd 2 Lark",
+  ]
+  expect search_streets(open_streets(), "1 H") == (rows, 3)
+}
+
 test "the rows for an address can be sorted, and the search stays as it was typed" {
   tab = open_streets()
   search = "05 ,\u{a0}MILL "
@@ -153,6 +162,13 @@ test "each word of the orders, and each digit, finds just the rows that show it"
     )
     expect (word, search_orders(tab, word)) == (word, showing)
   }
+}
+
+test "a search of the orders neither finds nor hides those who stayed" {
+  tab = open_orders()
+  expect search_orders(tab, "Ivo").is_empty() and tab.is_visible("No doors to show.")
+  expect tab.texts(css(".stayers td:first-child"))
+    == ["Mr Ivo Pell", "Mrs Joan Ashby", "Mr Sid Tully"]
 }
 
 test "the orders are sorted by date, and not by its words" {

@@ -27,6 +27,22 @@ test "the report shows each mistake, and where the letter belonged" {
   expect title(tab) == "Who is it for?"
 }
 
+test "the report adds up a bag that was all returned" {
+  tab = open_tab("/")
+  for _ in 0..12 { press_each(tab, "r enter") }
+  expect tab.texts(css(".summary h2")) == ["1 of 12 went to the right place"]
+  expect tab.texts(css(".summary dd")) == ["0", "0", "12"]
+  expect tab.is_visible("The postmaster would like a word.")
+}
+
+test "the report forgives one mistake" {
+  tab = open_tab("/")
+  press_each(tab, "a enter")
+  sort_up_to(tab, 13, from: 2)
+  expect tab.texts(css(".summary h2")) == ["11 of 12 went to the right place"]
+  expect tab.is_visible("One letter will be a day late. It happens to the best of clerks.")
+}
+
 test "the next bag opens only when it's asked for, with empty trays" {
   tab = open_tab("/")
   tab.press("n")

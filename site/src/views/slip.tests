@@ -1,5 +1,7 @@
 import test_tabs { css, open_tab }
-import ../clerk { choices, counts, explanation, labels, open_with, press_each, sort_up_to, title }
+import ../clerk {
+  choices, counts, explanation, labels, open_with, press_each, sort_up_to, title, tray_keys,
+}
 
 with test_tabs
 
@@ -61,6 +63,16 @@ test "the postmark decides whether an order still applies" {
   expect tab.texts(css(".forwarding-label")) == ["Forward to 12 Hill Lane"]
   press_each(tab, "u b")
   expect title(tab) == "That settles it: Gull" and tab.count(css(".forwarding-label")) == 0
+}
+
+test "a letter with no day is forwarded only by an order that covers its whole month" {
+  ida = open_with("7", "Pear Row", "1", name: "Ida Pell", day: "")
+  expect title(ida) == "Routed without asking: Gull" and labels(ida) == ["Forward to 9 Rope Walk"]
+  may = open_with("21", "Quay Side", "4", name: "Tom Ashby", day: "", month: "May")
+  expect title(may) == "Routed without asking: Lark" and labels(may) == ["Forward to 12 Hill Lane"]
+  june = open_with("21", "Quay Side", "4", name: "Tom Ashby", day: "")
+  expect title(june) == "Deliver it here, or send it back?"
+  expect choices(june) == ["21 Quay Side"] and tray_keys(june) == ["5 Gull"]
 }
 
 test "an address that contradicts itself gets offers, and one that doesn't exist gets none" {
