@@ -1,4 +1,5 @@
 import crc
+import ./old_saves { may_be_written_short }
 import ../rules/addresses { Route }
 import ../rules/inquiries { Tray }
 import ../words/prompts { prompt_for }
