@@ -26,6 +26,14 @@ pub fn sort_up_to(tab: BrowserTab, number: Int, from: Int = 1) {
   for keys in right_keys[from - 1..number - 1] { press_each(tab, "{keys} enter") }
 }
 
+// Opens the page in a browser that has this text as its save.
+pub fn open_saved(save: Str) -> BrowserTab {
+  tab = open_tab("/")
+  tab.store(:local, "shift", save)
+  tab.reload()
+  tab
+}
+
 pub fn write(tab: BrowserTab, name: Str, number: Str, street: Str, zone: Str) {
   tab.click("Write a letter")
   for (label, text) in [("Name", name), ("Number", number), ("Street", street), ("Zone", zone)] {

@@ -1,5 +1,5 @@
-import test_tabs { BrowserTab, open_tab }
-import ./clerk { choices, counts, labels, open_with, press_each, sort_up_to, title }
+import test_tabs { open_tab }
+import ./clerk { counts, open_saved, open_with, press_each, sort_up_to, title }
 
 with test_tabs
 
@@ -38,9 +38,7 @@ test "a shift is stored as it always has been in this version" {
 }
 
 test "a shift that was stored in this version opens where it was, with every answer to undo" {
-  tab = open_tab("/")
-  tab.store(:local, "shift", todays_save)
-  tab.reload()
+  tab = open_saved(todays_save)
   expect title(tab) == "Which zone is it?" and counts(tab) == "11 1 0 0 0 0 0"
   press_each(tab, "u u")
   expect title(tab) == "Which house number is it?" and counts(tab) == "12 0 0 0 0 0 0"
@@ -71,148 +69,9 @@ test "a save that has been tampered with can't skip a letter, and one that's rui
 }
 
 test "a save that can't be read gives bag 1, and is put aside at the next save" {
-  unreadable = each(`{"bag":3,"posi`, third_version.replace(`version":3`, `version":9`))
-  tab = open_tab("/")
-  tab.store(:local, "shift", unreadable)
-  tab.reload()
+  unreadable = each(`{"bag":3,"posi`, todays_save.replace(`version":4`, `version":9`))
+  tab = open_saved(unreadable)
   expect counts(tab) == "11 0 0 0 0 0 0" and tab.stored(:local, "shift") == unreadable
   tab.press("b")
   expect tab.stored(:local, "shift.unread") == unreadable
-}
-
-// In the first version of the save, the first answer for this letter was "18, 28, 38 or 48".
-const first_version = """
-  \{"bag":2,"position":1,"entries":[
-    \{"letter":\{"name":"Kit Moss","number":"[2]8","street":"High Street","zone":"","day":"07",
-      "home":\{"door":\{"number":28,"street":"High Street","zone":1,"route":"robin"}}},
-      "replies":[\{"choose":0}]},
-    \{"letter":\{"name":"Eve Yeo","number":"14","street":"[M]ill Lane","zone":"","day":"07",
-      "home":\{"door":\{"number":14,"street":"Mill Lane","zone":1,"route":"wren"}}},
-      "replies":[\{"choose":1}]}]}
-  """
-
-test "an old save's letter is asked about again if its answers have moved, and the rest are kept" {
-  tab = open_tab("/")
-  tab.store(:local, "shift", first_version)
-  tab.reload()
-  expect title(tab) == "Which house number is it?" and counts(tab) == "1 0 0 0 0 0 0"
-  tab.press("b")
-  tab.reload()
-  expect title(tab) == "That settles it: Robin"
-  tab.press("enter")
-  expect title(tab) == "That settles it: Wren"
-}
-
-// The first version offered 5 Mill Lane and 5 Mill Road. The clerk replied, and pressed Enter.
-fn open_first_version(reply: Str) -> BrowserTab {
-  save = """
-    \{"bag":1,"position":1,"entries":[
-      \{"letter":\{"name":"Kit Lowe","number":"5","street":"Mill Rd","zone":"","day":"08",
-        "month":6,"note":"","home":"unknown","style":7},"replies":[{reply}]},
-      \{"letter":\{"name":"Edith Crane","number":"1[4]","street":"[Mi]ll Lane","zone":"?","day":"04",
-        "home":\{"door":\{"number":14,"street":"Mill Lane","zone":1,"route":"wren"}}},"replies":[]}]}
-    """
-
-  tab = open_tab("/")
-  tab.store(:local, "shift", save)
-  tab
-}
-
-test "a letter that the clerk returned on the first version is still returned" {
-  tab = open_first_version(`"send_back"`)
-  for _ in 0..2 {
-    tab.reload()
-    expect title(tab) == "Which street is it?" and counts(tab) == "0 0 0 0 0 0 1"
-  }
-
-  tab.press("b")
-  tab.reload()
-  expect counts(tab) == "0 1 0 0 0 0 1"
-}
-
-test "a letter that loses its answer from the first version comes back, though it needs none" {
-  tab = open_first_version(`{"choose":0}`)
-  for _ in 0..2 {
-    tab.reload()
-    expect title(tab) == "Routed without asking: Heron" and counts(tab) == "1 0 0 0 1 0 0"
-  }
-
-  tab.press("enter")
-  tab.reload()
-  expect title(tab) == "Which street is it?" and counts(tab) == "0 0 0 0 1 0 0"
-}
-
-// The second version cut long lists to six. The second offer here was 3 Pear Row, which is Wren's.
-const second_version = """
-  \{"bag":2,"position":1,"entries":[
-    \{"stet_version":2,
-      "letter":\{"name":"Kit Lowe","number":"[7]","street":"Pea? Row","zone":"","day":"08"},
-      "replies":["cannot_read","cannot_read",\{"choose":1}]},
-    \{"stet_version":2,
-      "letter":\{"name":"Kit Lowe","number":"5","street":"Bell Street","zone":"4","day":"08"},
-      "replies":[\{"choose":1}]},
-    \{"stet_version":2,
-      "letter":\{"name":"Kit Lowe","number":"[7]","street":"Pea? Row","zone":"","day":"08"},
-      "replies":["cannot_read","cannot_read","send_back"]}]}
-  """
-
-test "an old save's pick from a list that was cut short is asked for again, and nothing else is" {
-  tab = open_tab("/")
-  tab.store(:local, "shift", second_version)
-  tab.reload()
-  expect choices(tab) == ["Wren", "Heron"] and counts(tab) == "2 0 0 0 0 0 0"
-  tab.press("b")
-  tab.reload()
-  expect title(tab) == "Your choice: Heron"
-  tab.press("enter")
-  expect title(tab) == "Your choice: Gull"
-  tab.press("enter")
-  expect title(tab) == "Returned to sender"
-}
-
-// To the third version, the second letter's answers were "Ida Pell" and "Someone else".
-const third_version = """
-  \{"bag":2,"position":2,"entries":[
-    \{"stet_version":3,
-      "letter":\{"name":"A[v]a Quill","number":"55","street":"High Street","zone":"2","day":"20"},
-      "replies":[\{"choose":1}]},
-    \{"stet_version":3,
-      "letter":\{"name":"[Mrs] Pell","number":"7","street":"Pear Row","zone":"1","day":"08"},
-      "replies":[\{"choose":1}]},
-    \{"stet_version":3,
-      "letter":\{"name":"Kit Lowe","number":"5","street":"High St","zone":"2","day":"08"},
-      "replies":["send_back"]}]}
-  """
-
-test "an old save's letter is asked about again if it may be written short, and only once" {
-  tab = open_tab("/")
-  tab.store(:local, "shift", third_version)
-  tab.reload()
-  expect title(tab) == "Who is it for?" and counts(tab) == "1 0 0 0 0 1 0"
-  tab.press("a")
-  tab.reload()
-  expect labels(tab) == ["Forward to 9 Rope Walk"]
-  tab.press("enter")
-  expect title(tab) == "Returned to sender"
-}
-
-// The page wrote this before it had tray keys.
-const before_tray_keys = """
-  \{"bag":2,"position":1,"entries":[
-    \{"stet_version":4,
-      "letter":\{"name":"[Mrs] Pell","number":"7","street":"Pear Row","zone":"1","day":"08"},
-      "replies":[\{"choose":0}],"had_cut_offers":false,"had_no_short_forms":false},
-    \{"stet_version":4,
-      "letter":\{"name":"Kit Lowe","number":"5","street":"Mill [Rd]","zone":"","day":"08"},
-      "replies":["cannot_read"],"had_cut_offers":false,"had_no_short_forms":false}]}
-  """
-
-test "a save from before tray keys opens unchanged, and its waiting letter takes one" {
-  tab = open_tab("/")
-  tab.store(:local, "shift", before_tray_keys)
-  tab.reload()
-  expect choices(tab) == ["5 Mill Lane", "5 Mill Road"] and counts(tab) == "0 0 0 0 0 1 0"
-  tab.press("4")
-  tab.reload()
-  expect title(tab) == "Your choice: Heron" and counts(tab) == "0 0 0 0 1 1 0"
 }

@@ -112,7 +112,7 @@ fn kept_from_version_3(letter: Letter, replies: [Reply]) -> List<Reply> {
   }
 }
 
-pub fn may_be_written_short(scan: Scan) -> Bool {
+fn may_be_written_short(scan: Scan) -> Bool {
   may_hide_an_ending = town.directory.stretches.any(it => {
     scan.fits_street(it.street) != fits(scan.street, it.street)
       or scan.resembles_street(it.street) != resembles(scan.street, it.street)

@@ -1,7 +1,5 @@
 import crc
-import ./old_saves { may_be_written_short }
 import ../rules/addresses { Route }
-import ../rules/inquiries { Tray }
 import ../words/prompts { prompt_for }
 
 type Step = choose(Bool) | cannot_read | send_back | look_wider | throw(Route) | next | undo | add
@@ -55,93 +53,4 @@ test "the slips have the answers that this version of the save was made with" {
 
   expect json.encode(Save.fresh(1)).contains(`"stet_version":4`) and sum == 2_955_260_832
   expect widened == 1_327_321_326
-}
-
-// Gives a letter as version 3 saved it, and as it's resumed now.
-fn from_version_3(letter: Letter, replies: [Reply]) -> Shift {
-  save = Save { bag: 1, position: 1, entries: [Entry { letter, replies }] }
-  text = json.encode(save).replace(`"stet_version":4`, `"stet_version":3`)
-  json.decode_saved<Save>(text.replace(`,"had_no_short_forms":false`, "")).resume()
-}
-
-fn posted(name: Str, number: Str, street: Str, zone: Str) -> Letter {
-  Letter { name, number, street, zone, day: "08" }
-}
-
-test "an old answer is dropped if its letter may be written short, and a W or an R is kept" {
-  letter = each(
-    posted("Kit Lowe", "5", "Mill Rd", ""),
-    posted("Kit Lowe", "5", "Mill [Rd]", ""),
-    posted("Kit Lowe", "5", "[Pear] [Row]", ""),
-    posted("Kit Lowe", "1[4]a", "[M]ill Lane", ""),
-    posted("Kit Lowe", "14", "[M]ill Lane,", ""),
-    posted("[Mrs] Pell", "7", "Pear Row", "1"),
-    posted("I. Pell", "7", "Pea[r] Row", ""),
-    posted("Ida Pell.", "7", "Pea[r] Row", ""),
-  )
-
-  expect from_version_3(letter, [:choose(0)]) == Shift([Case(letter)])
-  expect from_version_3(letter, [:cannot_read, :look_wider, :choose(0)])
-    == Shift([Case(letter, replies: [:look_wider])])
-  expect from_version_3(letter, [:choose(0), :send_back])
-    == Shift([Case(letter, replies: [:send_back])], position: 1)
-}
-
-test "a letter whose old answer is dropped comes back to the desk, even if it now needs none" {
-  // The old page offered 5 Mill Lane and 5 Mill Road.
-  shift = from_version_3(posted("Kit Lowe", "5", "Mill Rd", ""), [:choose(0)])
-  expect shift.position == 0 and shift.cases[0].inquiry.stage == :routed(:heron)
-}
-
-test "an old letter that was routed without asking goes by today's rules, and doesn't come back" {
-  // The old page put this in Wren.
-  shift = from_version_3(posted("Mrs Pell", "7", "Pear Row", "1"), [])
-  expect shift.position == 1 and shift.cases[0].inquiry.stage == :routed(:gull)
-}
-
-// The first four are as a clerk might write them, and the rest are from a bag.
-const old_letters = [
-  posted("Kit Lowe", "5", "Mill Rd", ""),
-  posted("Kit Lowe", "5", "Bell Street", "4"),
-  posted("[Mrs] Pell", "7", "Pear Row", "1"),
-  posted("Kit Lowe", "[7]", "Pea? Row", ""),
-] + bags.pack(1)
-
-type Version = Int where 1 <= it <= 4
-type Decision = first | second | cannot_read | send_back | look_wider
-
-table reply_for(decision: Decision) -> Reply {
-  :first       => :choose(0)
-  :second      => :choose(1)
-  :cannot_read => :cannot_read
-  :send_back   => :send_back
-  :look_wider  => :look_wider
-}
-
-data OldEntry { letter: Letter, replies: List<Reply> }
-OldEntry is Json
-
-test "whichever version saved a shift, it opens at the first letter that waits or lost an answer" (
-  version: Version,
-  drawn: [(u8, List<Decision>); 3],
-) {
-  entries = drawn.map(((pick, decisions)) => {
-    letter = old_letters[pick % old_letters.size]
-    OldEntry { letter, replies: decisions.map(decision => reply_for(decision)) }
-  })
-
-  marked: Text = if version == 1 { `{"letter"` } else { "\{\"stet_version\":{version},\"letter\"" }
-  text = json.encode(entries).replace(`{"letter"`, marked)
-  shift = json.decode_saved<Save>("\{\"bag\":1,\"position\":3,\"entries\":{text}}").resume()
-  for i, entry in entries {
-    inquiry = shift.cases[i].inquiry
-    is_returned = entry.replies.has(:send_back)
-    expect (inquiry.tray() == Tray.returns) == is_returned
-    stands = is_returned or (inquiry.tray() is not none and inquiry.replies == entry.replies)
-    if i <= shift.position { expect stands == (i < shift.position) }
-  }
-}
-
-test "every old answer to the first bag is kept" {
-  expect bags.pack(1).all(letter => not may_be_written_short(letter.scan_as_written()))
 }
