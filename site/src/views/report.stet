@@ -1,8 +1,9 @@
 // The carriers' report, which takes the desk's place when the bag is empty.
 import fields
 import extra/data_table
-import widgets/shortcuts { KeyCaps }
+import ./command_buttons { CommandButton, UndoButton }
 import ./envelope { Envelope }
+import ../commands { next_bag }
 import ../desk
 import ../mail/reports { Outcome, Tally, outcome_of, tally }
 import ../mail/shifts { Case }
@@ -55,17 +56,8 @@ pub view Report(cases: [Case]) {
         }
       </div>
       <footer>
-        <button class="primary" aria-label="Open the next bag" on.click={desk.open_next_bag()}>
-          "Open the next bag" <KeyCaps keys="n"/>
-        </button>
-        <button
-          class="ghost"
-          aria-label="Undo"
-          disabled={not desk.shift.can_undo()}
-          on.click={desk.undo()}
-        >
-          "Undo" <KeyCaps keys="u"/>
-        </button>
+        <CommandButton command={next_bag} class="primary"/>
+        <UndoButton/>
       </footer>
     </section>
     <Results cases={cases}/>

@@ -1,10 +1,12 @@
 // The slip of paper on which the page asks its question, or says where the letter went.
-import widgets/shortcuts { KeyCaps }
+import widgets/shortcuts { Command }
+import ./command_buttons { CommandButton, UndoButton, run_by_click }
 import ./route_badge { RouteBadge }
+import ../commands { next_letter, ways_out }
 import ../desk
 import ../rules/addresses { Route }
 import ../rules/candidates { routes_of }
-import ../rules/inquiries { Inquiry, Reply }
+import ../rules/inquiries { Inquiry }
 import ../words/phrases { answer_key, tray_key }
 import ../words/prompts { Choice, Prompt, prompt_for }
 
@@ -27,31 +29,17 @@ pub view Slip(inquiry: Inquiry) {
     if not @open_routes.is_empty() { <TrayKeys routes={@open_routes}/> }
     <footer>
       if inquiry.tray() is not none { <NextButton/> }
-      if inquiry.stage is not :returned { <WaysOut inquiry={inquiry}/> }
-      <button
-        class="ghost end"
-        aria-label="Undo"
-        disabled={not desk.shift.can_undo()}
-        on.click={desk.undo()}
-      >
-        "Undo" <KeyCaps keys="u"/>
-      </button>
+      <WaysOut inquiry={inquiry}/>
+      <UndoButton class="end"/>
     </footer>
   </section>
-}
-
-// The second click of a double click would land on whatever the first one brought up.
-fn is_second(click: PointerEvent) -> Bool { click.click_count > 1 }
-
-fn reply_by(click: PointerEvent, reply: Reply) {
-  if not is_second(click) { desk.reply(reply) }
 }
 
 view ChoiceButton(choice: Choice, position: Size) {
   <button
     class="choice"
     aria-keyshortcuts={answer_key(position)}
-    on.click={reply_by(event, :choose(position))}
+    on.click={run_by_click(event, :reply(:choose(position)))}
   >
     <kbd aria-hidden="true">{answer_key(position)}</kbd>
     <span class="label">
@@ -72,7 +60,7 @@ view TrayKeys(routes: [Route]) {
         <button
           class="small tray-{route.name}"
           aria-keyshortcuts={tray_key(route)}
-          on.click={reply_by(event, :throw(route))}
+          on.click={run_by_click(event, :reply(:throw(route)))}
         >
           <kbd class="tray-key">{tray_key(route)}</kbd>" {route.title}"
         </button>
@@ -82,38 +70,19 @@ view TrayKeys(routes: [Route]) {
 }
 
 view WaysOut(inquiry: Inquiry) {
-  if inquiry.stage is :asking(_) {
-    <button aria-label="Can't tell" on.click={reply_by(event, :cannot_read)}>
-      "Can't tell" <KeyCaps keys="x"/>
-    </button>
+  has_nowhere_to_go = inquiry.stage is :offering([])
+
+  for command in ways_out(inquiry) key command.label {
+    <CommandButton
+      command={command}
+      class.primary={has_nowhere_to_go and command.id is :reply(:send_back)}
+    />
   }
-  if inquiry.can_look_wider() {
-    <button aria-label="Look wider" on.click={reply_by(event, :look_wider)}>
-      "Look wider" <KeyCaps keys="w"/>
-    </button>
-  }
-  <button
-    aria-label="Return to sender"
-    class.primary={inquiry.stage is :offering([])}
-    on.click={reply_by(event, :send_back)}
-  >
-    "Return to sender" <KeyCaps keys="r"/>
-  </button>
 }
 
 view NextButton() {
-  label = if desk.shift.position + 1 == desk.shift.cases.size {
-    "Finish the bag"
-  } else {
-    "Next letter"
-  }
+  is_last = desk.shift.position + 1 == desk.shift.cases.size
+  command = if is_last { Command { ..next_letter, label: "Finish the bag" } } else { next_letter }
 
-  <button
-    class="primary"
-    aria-label={label}
-    autofocus
-    on.click={if not is_second(event) { desk.take_next() }}
-  >
-    {label} <KeyCaps keys="enter"/>
-  </button>
+  <CommandButton command={command} class="primary" autofocus/>
 }

@@ -38,6 +38,22 @@ test "a double click answers only one question" {
   expect title(tab) == "Who is it for?"
 }
 
+test "a double click gives up on only one question, and takes only one letter" {
+  tab = open_tab("/")
+  tab.double_click("Can't tell")
+  expect title(tab) == "Which zone is it?"
+  tab.press("a")
+  tab.double_click("Next letter")
+  expect title(tab) == "Routed without asking: Robin"
+}
+
+test "Return to sender stands out only when the letter has nowhere to go" {
+  tab = open_tab("/")
+  expect tab.count(css(".slip .primary")) == 0
+  sort_up_to(tab, 7)
+  expect tab.attribute(css(".slip .primary"), "aria-label") == "Return to sender"
+}
+
 test "a letter for someone who has moved gets a forwarding label" {
   tab = open_tab("/")
   sort_up_to(tab, 4)
