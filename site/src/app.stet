@@ -4,6 +4,7 @@ import widgets/shortcuts
 import widgets/tabs
 import ./commands { commands_for, run }
 import ./desk
+import ./enter_key { enter_key }
 import ./mail/letters { Letter }
 import ./views/composer { Composer }
 import ./views/desk_view { Desk }
@@ -23,31 +24,14 @@ view Page() {
   var shows_help = false
   var listener = shortcuts.Listener()
   live keys = commands_for(desk.shift)
-
-  // A click leaves the focus on its button, and a dialog gives it back there. `:focus-visible`
-  // can't tell that from Tab, since any key turns it on.
-  var is_focus_from_pointer = false
-
-  // A handler on the page wouldn't hear a press that's inside a dialog.
-  task notice_pointer {
-    loop {
-      await Window.wait_for(["pointerdown"])
-      @is_focus_from_pointer = true
-    }
-  }
+  live enter = enter_key()
 
   fn press(key: KeyEvent) {
-    // With another key held, Tab switches windows, and leaves the focus where it was.
-    if key.key == "Tab" and not (key.ctrl or key.alt or key.meta) { @is_focus_from_pointer = false }
+    @enter.notice_tab(key)
 
     // The clerk mustn't answer a question that's out of sight.
     if @screen != :desk { return }
-
-    // Enter belongs to a button only if the clerk came to it by the keyboard.
-    if key.key == "Enter" and not Window.find("button:focus", "id").is_empty() {
-      if not @is_focus_from_pointer { return }
-      key.prevent_default()
-    }
+    if not @enter.take_for_desk(key) { return }
 
     // The clerk mustn't answer a question that a held key has just brought up.
     if key.repeat { return }
