@@ -1,3 +1,4 @@
+/* This has what several views share. A rule for just one is in the sheet beside that view. */
 @import "stet/look";
 
 @palette { color: #b5302a; gray: warm }
@@ -73,22 +74,6 @@ body::before {
 
 .workspace { display: grid; grid-template-columns: minmax(0, 1fr) minmax(0, 1.08fr); gap: .8rem }
 .office .stack { display: flex; flex-direction: column; gap: .8rem }
-
-/* The orders need this much room for their dates, so the map gives way, and then goes below them.
-   With a wider font or a scroll bar, the names and addresses wrap as well. */
-.workspace.orders { grid-template-columns: minmax(37.5rem, 1fr) minmax(0, 1.08fr) }
-.order-table td:not(.date) { white-space: normal }
-
-@media (width < 62rem) {
-  .workspace.orders { grid-template-columns: minmax(0, 1fr) }
-}
-
-/* The streets' columns take only the room that they need, so that all four fit on a phone. */
-.street-table table { table-layout: auto; min-width: 0 }
-.street-table :is(th, td):not(:first-child) { padding-inline: .5rem }
-
-/* These wrap when they must, so that the last column is never cut off. */
-:is(.street-table, .report) td { white-space: normal }
 
 button.primary kbd { border-color: #fff6; background: none; color: inherit }
 

@@ -8,9 +8,10 @@ import ./enter_key { enter_key }
 import ./mail/letters { Letter }
 import ./views/composer { Composer }
 import ./views/desk_view { Desk }
-import ./views/directory_view { Orders, Streets }
 import ./views/envelope { InkFilters }
 import ./views/help { Help }
+import ./views/orders { Orders }
+import ./views/streets { Streets }
 
 table Screen | title: Str {
   desk       | "Desk"

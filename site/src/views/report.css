@@ -24,6 +24,9 @@ dd { margin: 0; font: 700 1.5rem var(--font-heading) }
 .summary > footer { display: flex; flex-wrap: wrap; gap: .5rem; justify-content: space-between; margin-top: auto }
 .mistake { color: var(--primary-text); font-weight: 700 }
 
+/* Cells wrap when they must, so that the last column is never cut off. */
+.report :global(td) { white-space: normal }
+
 @media (width < 54rem) {
   .report { grid-template-columns: minmax(0, 1fr) }
 }

@@ -1,4 +1,5 @@
 .workspace { align-items: start }
 header { display: flex; flex-wrap: wrap; gap: .5rem; align-items: center; justify-content: space-between }
-h2 { margin: 0; font-size: 1.4rem }
-p { margin: 0 }
+
+/* This is for any heading in the book, whichever view draws it. */
+.card :global(h2) { margin: 0; font-size: 1.4rem }

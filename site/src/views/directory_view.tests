@@ -1,209 +1,0 @@
-import test_tabs { BrowserTab, css, open_tab, wait }
-import ../town/town
-
-with test_tabs
-
-test "searching the streets lists their stretches and lights their doors" {
-  tab = open_tab("/")
-  tab.click("Streets")
-  expect tab.count(css(".house.lit")) == 380
-  expect tab.texts(css("figcaption > span"))[0] == "Wren 86 doors in 5 streets"
-  tab.type("Search the streets", "quay")
-  wait(1s)
-  expect tab.texts(css("td"))
-    == ["Quay Side", "1–15 odd", "3", "Heron", "Quay Side", "17–31 odd", "4", "Gull"]
-  expect tab.count(css(".house.lit")) == 16
-}
-
-fn open_streets() -> BrowserTab {
-  tab = open_tab("/")
-  tab.click("Streets")
-  tab
-}
-
-// Gives the rows that are found, and how many doors are lit.
-fn search_streets(tab: BrowserTab, search: Str) -> (List<Text>, Int) {
-  tab.type("Search the streets", search)
-  wait(1s)
-  (tab.texts(css("tr:has(.route-badge)")), tab.count(css(".house.lit")))
-}
-
-test "an address finds its own row and lights its own door, however it's written" {
-  tab = open_streets()
-  for (search, row, address) in [
-    ("5 Station Road", "Station Road 1–11 odd 2 Lark", "5 Station Road"),
-    ("5 station", "Station Road 1–11 odd 2 Lark", "5 Station Road"),
-    ("4 High Street", "High Street 2–16 even 1 Wren", "4 High Street"),
-    ("17 High St", "High Street 1–31 odd 1 Wren", "17 High Street"),
-    ("No. 18a high st.", "High Street 18–32 even 1 Robin", "18 High Street"),
-  ] {
-    expect search_streets(tab, search) == ([row], 1)
-    expect tab.attribute(css(".house.lit"), "data-address") == address
-  }
-}
-
-test "a door in any row of the directory finds its own zone and route, and lights only itself" {
-  set_time_limit(240s)
-  tab = open_streets()
-  for i, stretch in town.directory.stretches {
-    doors = stretch.doors()
-    door = doors[i % doors.size]
-    (rows, lit) = search_streets(tab, door.address())
-    expect (rows.size, lit) == (1, 1)
-    expect rows[0].starts_with(door.street) and rows[0].ends_with(" {door.zone} {door.route.title}")
-    expect tab.attribute(css(".house.lit"), "data-address") == door.address()
-  }
-}
-
-test "the start of a street finds each door that there is, and no mistake is suspected" {
-  tab = open_streets()
-  (lane, road) = ("Mill Lane 1–31 odd 1 Wren", "Mill Road 1–15 odd 3 Heron")
-  expect search_streets(tab, "5 Mill") == ([lane, road], 2)
-  expect search_streets(tab, "17 Mill") == ([lane], 1)
-  for search in ["17 Mill Rd", "0 Mill Lane", "2 Quay Side"] {
-    expect search_streets(tab, search) == ([], 0) and tab.is_visible("No results")
-  }
-
-  tab.click("Clear filters")
-  expect tab.value("Search the streets").is_empty() and tab.count(css(".house.lit")) == 380
-}
-
-test "a number and one letter are an address" {
-  rows: List<Text> = [
-    "High Street 1–31 odd 1 Wren",
-    "Hill Lane 1–31 odd 2 Lark",
-    "Hill Road 1–11 odd 2 Lark",
-  ]
-  expect search_streets(open_streets(), "1 H") == (rows, 3)
-}
-
-test "the rows for an address can be sorted, and the search stays as it was typed" {
-  tab = open_streets()
-  search = "05 ,\u{a0}MILL "
-  expect search_streets(tab, search).1 == 2
-  tab.click("Route")
-  expect tab.texts(css("td .route-badge")) == ["Heron", "Wren"]
-  expect tab.value("Search the streets") == search
-}
-
-test "a street that's written short finds the same rows as in full" {
-  rows: List<Text> = ["Mill Road 1–15 odd 3 Heron", "Mill Road 2–16 even 3 Heron"]
-  expect search_streets(open_streets(), each("Mill Road", "Mill Rd")) == (rows, 16)
-}
-
-test "a search that isn't an address goes by the table's words" {
-  (rows, lit) = search_streets(open_streets(), each("Gull", "4 Gull"))
-  expect rows.size == 10 and rows.all(row => row.ends_with(" 4 Gull")) and lit == 66
-}
-
-test "Streets shows its four columns whole, with no scrolling sideways" {
-  tab = open_streets()
-  for width in [390, 560, 870, 1024, 1160] {
-    tab.resize(width, 768)
-    expect tab.texts(css("th")) == ["Street", "Numbers", "Zone", "Route"]
-    expect tab.texts(css("tr:has(.route-badge)")).has("Station Road 26–36 even 3 Heron")
-    for box in ["html", ".data-table", ".data-table :is(th, th *, td)"] {
-      expect not tab.overflows_horizontally(css(box))
-    }
-  }
-}
-
-test "searching the orders lists them and draws each move" {
-  tab = open_tab("/")
-  tab.click("Forwarding")
-  expect tab.count(css(".move")) == 9
-  tab.type("Search the orders", "ashby")
-  wait(1s)
-  expect tab.texts(css("td:not(.stayers *)"))
-    == ["Mr Tom Ashby", "21 Quay Side", "12 Hill Lane", "1 March", "14 June"]
-  expect tab.count(css(".move")) == 1
-}
-
-fn open_orders() -> BrowserTab {
-  tab = open_tab("/")
-  tab.click("Forwarding")
-  tab
-}
-
-fn movers(tab: BrowserTab) -> List<Text> {
-  tab.texts(css(".order-table tr:has(td.date) td:first-child"))
-}
-
-fn search_orders(tab: BrowserTab, search: Str) -> List<Text> {
-  tab.type("Search the orders", search)
-  wait(1s)
-  movers(tab)
-}
-
-test "the orders are found by their dates as the table shows them, and in no other form" {
-  tab = open_orders()
-  expect search_orders(tab, "June") == [
-    "Mr Tom Ashby", "Miss Nora Finch", "Mr Hugh Marsh", "Miss Ava Quill", "Mrs May Okafor",
-    "Mr Sam Tully",
-  ]
-  expect tab.count(css(".move")) == 6
-  for search in ["16 June", "30 September", "Finch June"] {
-    expect search_orders(tab, search) == ["Miss Nora Finch"]
-  }
-
-  expect search_orders(tab, "May") == ["Mrs Ida Pell", "Mrs May Okafor"]
-  for search in ["06-16", "1962"] { expect search_orders(tab, search).is_empty() }
-}
-
-test "each word of the orders, and each digit, finds just the rows that show it" {
-  set_time_limit(240s)
-  tab = open_orders()
-  (rows, names) = (tab.texts(css(".order-table tr:has(td.date)")), movers(tab))
-  expect rows.size == 9
-  words = "{rows.join(" ")} 0 1 2 3 4 5 6 7 8 9".lower_ascii()
-  for word in Set.of(words.words().list()) {
-    showing = names.filter(
-      name => rows.any(row => row.starts_with(name) and row.lower_ascii().contains(word))
-    )
-    expect (word, search_orders(tab, word)) == (word, showing)
-  }
-}
-
-test "a search of the orders neither finds nor hides those who stayed" {
-  tab = open_orders()
-  expect search_orders(tab, "Ivo").is_empty() and tab.is_visible("No doors to show.")
-  expect tab.texts(css(".stayers td:first-child"))
-    == ["Mr Ivo Pell", "Mrs Joan Ashby", "Mr Sid Tully"]
-}
-
-test "the orders are sorted by date, and not by its words" {
-  (heading, first, last) =
-    each(("From", "Mrs May Okafor", "Mr Sam Tully"), ("Until", "Mr Tom Ashby", "Miss Ava Quill"))
-  tab = open_orders()
-  tab.click(heading)
-  expect movers(tab).first() == first and movers(tab).last() == last
-}
-
-test "Forwarding gives each mover's title, and says who stayed" {
-  tab = open_tab("/")
-  tab.click("Forwarding")
-  expect tab.texts(css("td:first-child:not(.stayers *)")) == [
-    "Mrs Ida Pell", "Mr Tom Ashby", "Miss Nora Finch", "Mr Hugh Marsh", "Miss Ada Quill",
-    "Miss Ava Quill", "Mr Leo Varga", "Mrs May Okafor", "Mr Sam Tully",
-  ]
-  expect tab.texts(css(".stayers td")) == [
-    "Mr Ivo Pell", "7 Pear Row", "Mrs Joan Ashby", "21 Quay Side", "Mr Sid Tully",
-    "8 Chapel Street",
-  ]
-}
-
-test "every order's dates show whole at any width, with no scrolling sideways" {
-  set_time_limit(120s)
-  tab = open_tab("/")
-  tab.click("Forwarding")
-  for width in [390, 520, 600, 640, 641, 700, 864, 991, 992, 1024, 1100, 1200, 1280, 1920] {
-    tab.resize(width, 768)
-    expect tab.texts(css(".orders td.date"))[4..6] == ["16 June", "30 September"]
-    card = tab.bounding_box(css(".orders .card"))
-    dates = tab.bounding_boxes(css(".orders td.date"))
-    expect dates.size == 18 and dates.all(it => it.x + it.width <= card.x + card.width)
-    for box in ["html", ".order-table", ".order-table td"] {
-      expect not tab.overflows_horizontally(css(box))
-    }
-  }
-}
