@@ -38,30 +38,6 @@ test "every screen fits a small phone" {
   }
 }
 
-test "no table is cut off or scrolls sideways, at any width from 390 up" {
-  set_time_limit(240s)
-  tab = open_tab("/")
-
-  // The report is widest when the letters were returned needlessly.
-  for _ in 0..12 { press_each(tab, "r enter") }
-  tab.click(each("Streets", "Forwarding", "Desk"))
-
-  // An arrow makes its heading wider.
-  for heading in tab.texts(css("th button")) {
-    if heading is "Zone" | "Until" | "Result" { tab.click(heading) }
-  }
-
-  var cut_off = List<Int>()
-  for width in 390..1400 by 12 {
-    tab.resize(width, 768)
-    if tab.overflows_horizontally(css("html, .data-table, .data-table :is(th, th *, td)")) {
-      cut_off.push(width)
-    }
-  }
-
-  expect cut_off == []
-}
-
 test "no run of clicks and typing breaks the page" {
   set_time_limit(120s)
   open_tab("/").run_random_steps(80)

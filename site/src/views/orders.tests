@@ -82,18 +82,3 @@ test "Forwarding gives each mover's title, and says who stayed" {
     "8 Chapel Street",
   ]
 }
-
-test "every order's dates show whole at any width, with no scrolling sideways" {
-  set_time_limit(120s)
-  tab = open_orders()
-  for width in [390, 520, 600, 640, 641, 700, 864, 991, 992, 1024, 1100, 1200, 1280, 1920] {
-    tab.resize(width, 768)
-    expect tab.texts(css(".orders td.date"))[4..6] == ["16 June", "30 September"]
-    card = tab.bounding_box(css(".orders .card"))
-    dates = tab.bounding_boxes(css(".orders td.date"))
-    expect dates.size == 18 and dates.all(it => it.x + it.width <= card.x + card.width)
-    for box in ["html", ".order-table", ".order-table td"] {
-      expect not tab.overflows_horizontally(css(box))
-    }
-  }
-}

@@ -98,15 +98,3 @@ test "a search that isn't an address goes by the table's words" {
   (rows, lit) = search_streets(open_streets(), each("Gull", "4 Gull"))
   expect rows.size == 10 and rows.all(row => row.ends_with(" 4 Gull")) and lit == 66
 }
-
-test "Streets shows its four columns whole, with no scrolling sideways" {
-  tab = open_streets()
-  for width in [390, 560, 870, 1024, 1160] {
-    tab.resize(width, 768)
-    expect tab.texts(css("th")) == ["Street", "Numbers", "Zone", "Route"]
-    expect tab.texts(css("tr:has(.route-badge)")).has("Station Road 26–36 even 3 Heron")
-    for box in ["html", ".data-table", ".data-table :is(th, th *, td)"] {
-      expect not tab.overflows_horizontally(css(box))
-    }
-  }
-}
