@@ -5,7 +5,7 @@ import ./clerk {
 import ./mail/letters { Letter }
 import ./mail/shifts { Case }
 import ./rules/candidates { Candidate }
-import ./rules/examples { Mistake, blotted, miswritten, untitled }
+import ./rules/helpers { Mistake, blotted, miswritten, untitled }
 import ./rules/inquiries { Tray }
 import ./town/town
 

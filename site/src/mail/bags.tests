@@ -3,7 +3,7 @@ import ./reports { outcome_of }
 import ./shifts { Case }
 import ../rules/addressees { addressee_of }
 import ../rules/candidates { Possible }
-import ../rules/examples { is_theirs }
+import ../rules/helpers { is_theirs }
 import ../rules/inquiries { Reply }
 import ../rules/scans { Field }
 import ../rules/short_forms { plain_street }

@@ -1,5 +1,5 @@
 import ./addresses { Resident }
-import ./examples { scan }
+import ./helpers { scan }
 import ../town/town
 
 fn destinations(reading: Scan) -> List<Text> {

@@ -1,12 +1,6 @@
 import ./addressees { addressee_of }
-import ./examples { blotted, scan, untitled }
+import ./helpers { after, blotted, scan, stages_from, untitled }
 import ../town/town
-
-fn after(reading: Scan, replies: [Reply]) -> Inquiry {
-  var inquiry = Inquiry(town.directory, reading)
-  for reply in replies { inquiry.reply(reply) }
-  inquiry
-}
 
 fn suggested(inquiry: Inquiry) -> List<Text> {
   inquiry.suggestions().map(it => it.destination().address())
@@ -202,20 +196,10 @@ test "a clerk who answers truly always reaches the right tray" (
   expect inquiry.tray() == Tray.route(true_route(door, person, day))
 }
 
-// The longest run of replies that leads from here to a tray, whether they're true or not.
-fn longest_run(inquiry: Inquiry) -> Int {
-  if inquiry.tray() is not none { return 0 }
-  :asking(question) = inquiry.stage else return 1
-  replies = List.filled_by(question.answers.size, i => Reply.choose(i)) + [:cannot_read]
-  runs = replies.map(reply => {
-    var next = copy inquiry
-    next.reply(reply)
-    1 + longest_run(next)
-  })
-
-  runs.max() else 0
-}
-
 test "a letter with nothing legible takes a reply for each field at most, and then a choice" {
-  expect longest_run(after(scan("??", "???? ??????", "?", name: "??? ?????", day: "??"), [])) == 6
+  start = after(scan("??", "???? ??????", "?", name: "??? ?????", day: "??"), [])
+
+  // A letter that's still waiting takes at least one reply more.
+  runs = stages_from(start).map(it => it.replies.size + if it.tray() is none { 1 } else { 0 })
+  expect runs.max() == 6
 }

@@ -1,11 +1,8 @@
+import ./helpers { shortened }
 import ../town/town
 
 fn addresses(search: Str) -> List<Text>? {
   look_up(town.directory, search).map(doors => doors.map(door => door.address()))
-}
-
-fn shortened(street: Str) -> Text {
-  street.replace(" Street", " St").replace(" Road", " Rd").replace(" Lane", " Ln")
 }
 
 test "every door's address finds that door and no other, however it's written" {

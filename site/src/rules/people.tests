@@ -1,4 +1,4 @@
-import ./examples { is_theirs }
+import ./helpers { is_theirs }
 import ../town/town
 
 const ida = Person { title: :mrs, first_name: "Ida", surname: "Pell" }

@@ -1,5 +1,5 @@
 import ./candidates { possible_for }
-import ./examples { scan }
+import ./helpers { scan }
 import ./scans { Scan }
 import ../town/town
 

@@ -1,4 +1,4 @@
-import ./examples { Mistake, blotted, miswritten, scan }
+import ./helpers { Mistake, blotted, miswritten, scan }
 import ../town/town
 
 test "one mistake is forgiven, and named" {

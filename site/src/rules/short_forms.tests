@@ -1,5 +1,5 @@
 import ./candidates { Search, possible_for }
-import ./examples { Mistake, blotted, miswritten, scan }
+import ./helpers { Mistake, blotted, miswritten, scan, shortened }
 import ../town/town
 
 test "a number may have No. in front and one letter behind" {
@@ -37,15 +37,9 @@ type Style { prefix: u8, letter: u8?, has_stop: Bool, has_commas: Bool, is_in_ca
 
 // This writes an address short, with none of the code that reads it.
 fn written_short(number: Str, street: Str, style: Style) -> (Text, Text) {
-  (stop, comma) = (if style.has_stop { "." } else { "" }, if style.has_commas { "," } else { "" })
+  comma = if style.has_commas { "," } else { "" }
   letter = if style.letter is some(n) { "{Char(u8(97 + n % 26))}" } else { "" }
-  short_street = match street.cut_last(' ') {
-    (first, some("Street" | "street")) => "{first} St{stop}{comma}"
-    (first, some("Road")) => "{first} Rd{stop}{comma}"
-    (first, some("Lane" | "lane")) => "{first} Ln{stop}{comma}"
-    else => "{street}{comma}"
-  }
-
+  short_street = shortened(street, has_stop: style.has_stop) + comma
   short_number = "{["", "No ", "No. "][style.prefix % 3]}{number}{letter}{comma}"
   if style.is_in_capitals {
     return (short_number.upper_ascii(), short_street.upper_ascii())

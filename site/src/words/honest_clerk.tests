@@ -5,7 +5,7 @@ import ./prompts { prompt_for }
 import ../mail/letters { Letter }
 import ../mail/shifts { Case }
 import ../rules/addresses { Door, Order, Resident, Route }
-import ../rules/examples { is_theirs, untitled }
+import ../rules/helpers { is_theirs, shortened, untitled }
 import ../rules/inquiries { Reply, Tray }
 import ../rules/scans { Field }
 import ../town/town
@@ -285,11 +285,7 @@ test "true answers about a short name and a short street lead where the clean en
 ) {
   names = names_at(posted(Mail { ..mail, other_door: none }).door)
   it = Posted { ..posted(mail), person: names[name % names.size] }
-  stop = if has_stop { "." } else { "" }
-  street = it.door.street
-    .replace(" Street", " St{stop}")
-    .replace(" Road", " Rd{stop}")
-    .replace(" Lane", " Ln{stop}")
+  street = shortened(it.door.street, has_stop: has_stop)
   expect_right_end(it, Letter {
     ..envelope(it, mail.smears),
     street: smeared(street, mail.smears.street),

@@ -1,15 +1,11 @@
 import ../drawing/pins { highlights_for }
 import ../rules/addresses { Route }
-import ../rules/examples { blotted, scan, untitled }
+import ../rules/helpers { after, blotted, scan, stages_from, untitled }
 import ../rules/inquiries { Reply }
 import ../rules/scans { Scan }
 import ../town/town
 
-fn prompt_after(reading: Scan, replies: [Reply]) -> Prompt {
-  var inquiry = Inquiry(town.directory, reading)
-  for reply in replies { inquiry.reply(reply) }
-  prompt_for(inquiry)
-}
+fn prompt_after(reading: Scan, replies: [Reply]) -> Prompt { prompt_for(after(reading, replies)) }
 
 test "a question that may not be the last doesn't promise to be" {
   prompt = prompt_after(scan("26", "?ill Lane", "", name: "Hugh M???h"), [])
@@ -47,7 +43,7 @@ test "every slip after a wider search says so, and none says that no door fits" 
     blotted("{door.zone}", masks.2),
   )
 
-  var widened = Inquiry(town.directory, reading)
+  var widened = after(reading, [])
   if not widened.can_look_wider() { return }
   expect not prompt_for(widened).lines.any(line => line.contains("widened"))
   widened.reply(:look_wider)
@@ -176,17 +172,6 @@ test "a letter with nowhere to go says why" {
     == ["The directory has no street that fits this address."]
 }
 
-// Every stage that the clerk can reach from this one by answering, truly or not.
-fn stages_from(inquiry: Inquiry) -> List<Inquiry> {
-  :asking(question) = inquiry.stage else return [inquiry]
-  replies = List.filled_by(question.answers.size, i => Reply.choose(i)) + [:cannot_read]
-  [inquiry] + replies.flat_map(reply => {
-    var next = copy inquiry
-    next.reply(reply)
-    stages_from(next)
-  })
-}
-
 test "at every stage of a mover's letter, choices differ, each has a pin, and a lone door is named" {
   order = town.directory.orders[each(0..town.directory.orders.size)]
   day = each("16", "1?")
@@ -195,7 +180,7 @@ test "at every stage of a mover's letter, choices differ, each has a pin, and a 
       number = blotted("{order.from.number}", number_mask)
       street = blotted(order.from.street, street_mask)
       reading = scan(number, street, zone, name: untitled(order.person), day: day)
-      for inquiry in stages_from(Inquiry(town.directory, reading)) {
+      for inquiry in stages_from(after(reading, [])) {
         (prompt, shown) = (prompt_for(inquiry), highlights_for(inquiry))
         expect Set.of(prompt.choices.map(choice => choice.label)).size == prompt.choices.size
         if inquiry.tray() is none {
