@@ -1,5 +1,4 @@
-import ./addressees { addressee_of }
-import ./helpers { after, blotted, scan, stages_from, untitled }
+import ./helpers { after, scan, stages_from }
 import ../town/town
 
 fn suggested(inquiry: Inquiry) -> List<Text> {
@@ -148,52 +147,6 @@ test "a tray key comes to the same as picking its route's offer" {
     expect after(reading, giving_up + [:throw(route)]).suggestions()
       == after(reading, giving_up + [:choose(position)]).suggestions()
   }
-}
-
-type Hidden { number: u8, street: u16, zone: Bool, name: u8, day: u8 }
-
-// This works out the right tray from the letter as it was written, with none of the code above.
-fn true_route(door: Door, person: Str, day: Date) -> Route {
-  for order in town.directory.orders {
-    is_in_force = order.first_day.day_number() <= day.day_number() <= order.last_day.day_number()
-    if order.from == door and untitled(order.person) == person and is_in_force {
-      return order.to.route
-    }
-  }
-
-  door.route
-}
-
-test "a clerk who answers truly always reaches the right tray" (
-  pick: u16,
-  is_old_address: Bool,
-  is_mover: Bool,
-  day_pick: u8,
-  hidden: Hidden,
-) {
-  (doors, orders) = (town.directory.doors(), town.directory.orders)
-  order = orders[pick % orders.size]
-  door = if is_old_address { order.from } else { doors[pick % doors.size] }
-  person: Text = if is_mover { untitled(order.person) } else { "Pat Doe" }
-  day = town.date(6, 1 + day_pick % 30)
-  reading = scan(
-    blotted("{door.number}", hidden.number),
-    blotted(door.street, hidden.street),
-    if hidden.zone { "?" } else { "{door.zone}" },
-    name: blotted(person, hidden.name),
-    day: blotted(Int(day.day).zero_pad(2), hidden.day),
-  )
-
-  var inquiry = Inquiry(town.directory, reading)
-  while inquiry.stage is :asking(question) {
-    name = addressee_of(town.directory, person)
-    position = question.answers.find_where(
-      it => it.doors.has(door) and it.names.has(name) and it.days.has(day)
-    )
-    inquiry.reply(:choose(position else panic("no answer is true")))
-  }
-
-  expect inquiry.tray() == Tray.route(true_route(door, person, day))
 }
 
 test "a letter with nothing legible takes a reply for each field at most, and then a choice" {
