@@ -56,7 +56,7 @@ test "a wider search forwards a letter, but only within the order's dates" with 
   tab.press("w")
   tab.click(css(".choice", showing: "Pear Row"))
   expect title(tab) == "That settles it: Gull"
-  expect tab.texts(css(".forwarding-label")) == ["Forward to 9 Rope Walk"]
+  expect labels(tab) == ["Forward to 9 Rope Walk"]
 
   tab.click("Write a letter")
   tab.type("Posted on", "01")
@@ -64,7 +64,7 @@ test "a wider search forwards a letter, but only within the order's dates" with 
   tab.click("Put it on the desk")
   tab.press("w")
   tab.click(css(".choice", showing: "Pear Row"))
-  expect title(tab) == "That settles it: Wren" and tab.count(css(".forwarding-label")) == 0
+  expect title(tab) == "That settles it: Wren" and labels(tab).is_empty()
 }
 
 test "a wider search that stays on one route leaves the letter there, and says so" with test_tabs {

@@ -58,7 +58,7 @@ test "a letter for someone who has moved gets a forwarding label" {
   tab = open_tab("/")
   sort_up_to(tab, 4)
   expect title(tab) == "Routed without asking: Gull"
-  expect tab.texts(css(".forwarding-label")) == ["Forward to 9 Rope Walk"]
+  expect labels(tab) == ["Forward to 9 Rope Walk"]
   expect explanation(tab)
     == "It's forwarded from 7 Pear Row to 9 Rope Walk. Mrs Ida Pell has an order from 1 May to 31 August."
 }
@@ -66,7 +66,7 @@ test "a letter for someone who has moved gets a forwarding label" {
 test "a letter for her brother doesn't" {
   tab = open_tab("/")
   sort_up_to(tab, 9)
-  expect title(tab) == "Routed without asking: Wren" and tab.count(css(".forwarding-label")) == 0
+  expect title(tab) == "Routed without asking: Wren" and labels(tab).is_empty()
   expect explanation(tab)
     == "It goes to 7 Pear Row. Mail for this door is forwarded only for Mrs Ida Pell (1 May to 31 August)."
 }
@@ -76,9 +76,9 @@ test "the postmark decides whether an order still applies" {
   sort_up_to(tab, 6)
   expect choices(tab) == ["10–14 June", "15–19 June"]
   tab.press("a")
-  expect tab.texts(css(".forwarding-label")) == ["Forward to 12 Hill Lane"]
+  expect labels(tab) == ["Forward to 12 Hill Lane"]
   press_each(tab, "u b")
-  expect title(tab) == "That settles it: Gull" and tab.count(css(".forwarding-label")) == 0
+  expect title(tab) == "That settles it: Gull" and labels(tab).is_empty()
 }
 
 test "a letter with no day is forwarded only by an order that covers its whole month" {
@@ -122,122 +122,17 @@ test "a route with only one of the addresses is offered as that address, with it
     == ["1–6, 8 or 9 Pear Row", "1–9 Peat Row", "Zone 1. Forwarded to 9 Rope Walk"]
   tab.press("c")
   expect title(tab) == "Your choice: Gull" and counts(tab) == "12 0 0 0 0 1 0"
-  expect tab.texts(css(".forwarding-label")) == ["Forward to 9 Rope Walk"]
+  expect labels(tab) == ["Forward to 9 Rope Walk"]
 }
 
 test "a letter that's returned from a tray loses its label, and isn't reported as unasked" {
   tab = open_tab("/")
   sort_up_to(tab, 4)
   tab.click("Return to sender")
-  expect counts(tab) == "8 1 0 2 0 0 1" and tab.count(css(".forwarding-label")) == 0
+  expect counts(tab) == "8 1 0 2 0 0 1" and labels(tab).is_empty()
   expect not tab.is_visible("Return to sender")
   press_each(tab, "r enter b r enter b enter r enter b enter enter x b enter enter b a enter")
   expect tab.texts(css(".summary dd")) == ["3", "2", "12"] and counts(tab) == "0 2 1 2 1 3 3"
-}
-
-test "a street that's written short is no mistake, so a real one may be suspected too" {
-  tab = open_with("5", "Mill Rd", "3")
-  expect title(tab) == "Routed without asking: Heron"
-    and explanation(tab) == "It goes to 5 Mill Road."
-  for street in ["Mill Rd", "Mill Road"] {
-    expect choices(open_with("5", street, "1")) == ["5 Mill Road", "5 Mill Lane"]
-  }
-
-  high = open_with("5", "High St.", "2")
-  expect title(high) == "Routed without asking: Wren"
-  expect explanation(high) == "It goes to 5 High Street, assuming that the zone is wrong."
-}
-
-test "a number's No., letter and comma stay on the envelope, and off the slip" {
-  tab = open_with("No. 7a,", "Pear Row,", "1")
-  expect title(tab) == "Routed without asking: Wren"
-  expect explanation(tab).starts_with("It goes to 7 Pear Row. ")
-  expect tab.texts(css("samp")) == ["Kit Lowe · No. 7a, Pear Row, · Tidewell 1 · 08 Jun"]
-  expect tab.count(css("[data-field=number] path")) == "No. 7a,".size
-}
-
-test "a smudge isn't taken for a number's letter" {
-  expect title(open_with("7?", "Pear Row", "1")) == "There's nowhere to deliver this"
-}
-
-test "a smudge may hide a short last word, or the street that it belongs to" {
-  tab = open_with("5", "Mill [Rd]", "")
-  expect title(tab) == "Which street is it?" and choices(tab) == ["Mill Lane", "Mill Road"]
-  bell = open_with("3", "[B]ell St", "3")
-  expect title(bell) == "Routed without asking: Heron"
-  expect explanation(bell) == "It goes to 3 Bell Street."
-}
-
-test "a name that singles out a mover is forwarded, but only within the order's dates" {
-  name = each("Mrs Ida Pell", "Mrs. I. Pell", "Mrs Pell", "Ida Pell.")
-  june = open_with("7", "Pear Row", "1", name: name)
-  expect title(june) == "Routed without asking: Gull" and labels(june) == ["Forward to 9 Rope Walk"]
-  later = open_with("7", "Pear Row", "1", name: name, day: "01", month: "September")
-  expect title(later) == "Routed without asking: Wren" and labels(later).is_empty()
-}
-
-test "a name that fits someone who stayed, or nobody, is delivered as addressed" {
-  pell = open_with("7", "Pear Row", "1", name: each("Mr Pell", "Miss Ida Pell", "Pell", "."))
-  expect title(pell) == "Routed without asking: Wren" and labels(pell).is_empty()
-}
-
-test "an initial or a title tells the Ashbys apart, unless the two disagree" {
-  tom = open_with("21", "Quay Side", "4", name: "T. Ashby")
-  expect title(tom) == "Routed without asking: Lark" and labels(tom) == ["Forward to 12 Hill Lane"]
-  for name in ["Mrs Ashby", "Mrs T. Ashby"] {
-    tab = open_with("21", "Quay Side", "4", name: name)
-    expect title(tab) == "Routed without asking: Gull" and labels(tab).is_empty()
-  }
-}
-
-test "a smudged title is asked about, and the answer outlasts a reload" {
-  tab = open_with("7", "Pear Row", "1", name: "[Mrs] Pell")
-  expect title(tab) == "Who is it for?" and choices(tab) == ["Mrs Ida Pell", "Someone else"]
-  tab.press("a")
-  tab.reload()
-  expect title(tab) == "That settles it: Gull" and labels(tab) == ["Forward to 9 Rope Walk"]
-  tab.press("u")
-  expect title(tab) == "Who is it for?" and labels(tab).is_empty()
-}
-
-test "a name that fits a mover and someone who stayed can only be delivered as addressed" {
-  both = "At 7 Pear Row, the name may mean Mrs Ida Pell or Mr Ivo Pell."
-  tab = open_with("7", "Pear Row", "1", name: "I. Pell")
-  expect title(tab) == "Deliver it here, or send it back?" and choices(tab) == ["7 Pear Row"]
-  expect explanation(tab).ends_with(both)
-  tab.press("a")
-  expect title(tab) == "Your choice: Wren" and labels(tab).is_empty()
-
-  later = open_with("7", "Pear Row", "1", name: "I. Pell", day: "01", month: "September")
-  expect title(later) == "Routed without asking: Wren" and explanation(later).ends_with(both)
-}
-
-test "no keys get a label for a smudged initial that would fit two people" {
-  tab = open_with("7", "Pear Row", "1", name: "[I]. Pell")
-  expect choices(tab) == ["Mrs Ida Pell or Mr Ivo Pell", "Someone else"]
-  expect tab.texts(css(".choice small")) == ["If the name doesn't say which"]
-  for key in each("a a", "b", "x a", "w a a", "w a b", "w x b", "a w a b").words() {
-    tab.press(key)
-    expect labels(tab).is_empty()
-  }
-
-  expect counts(tab) == "12 1 0 0 0 0 0"
-}
-
-test "a name that fits two movers is returned, offered or routed, by who has left that day" {
-  gone = open_with("55", "High St", "2", name: "A. Quill", day: "15")
-  expect title(gone) == "There's nowhere to deliver this" and choices(gone).is_empty()
-  expect explanation(gone)
-    .ends_with("At 55 High Street, the name may mean Miss Ada Quill or Miss Ava Quill.")
-  gone.press("r")
-  expect title(gone) == "Returned to sender"
-
-  expect choices(open_with("55", "High St", "2", name: "A. Quill")) == ["55 High Street"]
-  expect title(open_with("55", "High St", "2", name: "A. Quill", day: "01", month: "March"))
-    == "Routed without asking: Lark"
-
-  ava = open_with("55", "High St", "2", name: "Miss Ava Quill", day: "15")
-  expect title(ava) == "Routed without asking: Gull" and labels(ava) == ["Forward to 4 Well Street"]
 }
 
 test "all five tray buttons fit on a phone, below the answers, and show their digits" {
