@@ -57,6 +57,9 @@ fn letter_with(edit rng: Rng, trouble: Trouble) -> Letter {
 }
 
 fn propose(edit rng: Rng, trouble: Trouble) -> Letter {
+  // The four troubles that `return` below throw this letter away, but it has to be drawn for them
+  // too. Every bag after the first depends on those draws, and would hold other letters without
+  // them.
   door = one_of(edit rng, town.doors)
   var letter =
     addressed(edit rng, "{one_of(edit rng, first_names)} {one_of(edit rng, surnames)}", door)
@@ -180,7 +183,7 @@ fn is_fair(letter: Letter, trouble: Trouble) -> Bool {
     (:harmless | :misspelled, :door(door)) =>
       stage == :routed(door.route) and letter.street != door.street
     (:contradiction, :door(door)) =>
-      stage is :offering(_) and is_singled_out(door, inquiry.suggestions())
+      stage is :offering(_) and landmark_points_to(door, inquiry.suggestions())
     (:short_street, _) => stage is :asking(_)
       and Ending.all.any(it => letter.spelled(:street).trim_suffix(".").ends_with(it.short))
     else => stage is :asking(_)
@@ -191,10 +194,10 @@ fn is_fair(letter: Letter, trouble: Trouble) -> Bool {
 const plainly_farther = 70.0
 
 // Whether the note on the envelope points to this door's route, and clearly to no other.
-fn is_singled_out(door: Door, offers: [Candidate]) -> Bool {
+fn landmark_points_to(door: Door, candidates: [Candidate]) -> Bool {
   landmark = nearest_landmark(door)
-  rivals = offers.filter(offer => offer.route() != door.route)
-  offers.has(Candidate { door })
+  rivals = candidates.filter(it => it.route() != door.route)
+  candidates.has(Candidate { door })
     and rivals.all(
       it => landmark.distance_to(it.door) > landmark.distance_to(door) + plainly_farther
     )

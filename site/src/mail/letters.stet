@@ -7,7 +7,9 @@ import ../rules/readings { gap }
 import ../rules/scans { Field, Scan }
 import ../town/town
 
-// Where the letter really belongs. Only the report at the end of a bag looks at this.
+// Where the letter really belongs, which is unknown if the clerk wrote it. Sorting never sees this.
+// The report marks by it, bags.stet packs fair letters by it, and old_saves.stet tells the clerk's
+// own letters by it.
 pub type Home = door(Door) | nowhere | unknown
 
 // `note` is a remark in the corner of the envelope, which the machine takes no notice of.

@@ -91,14 +91,16 @@ fn listed_names(directory: Directory) -> List<Text> {
   directory.residents().flat_map(it => it.person.forms())
 }
 
-pub fn Addressee.has_order(self, order: Order) -> Bool {
+// Whether the name fits this order's mover. It may fit others at their old door too.
+pub fn Addressee.fits_mover_of(self, order: Order) -> Bool {
   claim result == @residents.has(Resident { person: order.person, door: order.from })
 
   @residents.any(it => it.door == order.from and it.person == order.person)
 }
 
+// Whether it fits the mover, and nobody else at that door.
 pub fn Addressee.singles_out(self, order: Order) -> Bool {
-  @has_order(order) and @residents.all(it => it.door != order.from or it.person == order.person)
+  @fits_mover_of(order) and @residents.all(it => it.door != order.from or it.person == order.person)
 }
 
 pub proof fn singles_out_as_its_name_does(

@@ -100,7 +100,7 @@ fn Possible.may_stay_at(self, directory: Directory, door: Door) -> Bool {
 
 pub fn Possible.may_follow(self, order: Order) -> Bool {
   @doors.has(order.from)
-    and @names.any(name => name.has_order(order))
+    and @names.any(name => name.fits_mover_of(order))
     and @days.any(day => order.covers(day))
 }
 
@@ -123,7 +123,7 @@ pub fn Possible.candidates(self, directory: Directory) -> List<Candidate> {
     if candidate.order is some(order) {
       directory.orders.has(order)
         and order.from == candidate.door
-        and any name in @names { name.has_order(order) }
+        and any name in @names { name.fits_mover_of(order) }
         and any day in @days { order.first_day <= day <= order.last_day }
     }
   }

@@ -1,11 +1,12 @@
-// What the clerk picks from, once no question would help.
+// The offers that the clerk picks from once no question would help.
 import ./addresses { Route }
 import ./candidates { Candidate, routes_of }
 import ./scans { Scan }
 
 pub const max_offers = 6
 
-// One address, or all of those that are on one route.
+// One address, or all of those that are on one route. The slip lists these. A tray key makes one
+// too, even at a question, out of what's still possible on its route.
 pub data Offer { route: Route, candidates: List<Candidate> }
 
 pub spec fn Offer.is_drawn_from(self, found: [Candidate]) -> Bool {

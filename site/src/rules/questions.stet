@@ -120,7 +120,8 @@ pub spec fn makes_no_difference(directory: Directory, possible: Possible, field:
     :name => every order in directory.orders {
       if possible.may_follow(order) {
         every name in possible.names {
-          name.has_order(order) and name.singles_out(order) == possible.names[0].singles_out(order)
+          name.fits_mover_of(order)
+            and name.singles_out(order) == possible.names[0].singles_out(order)
         }
       }
     }
@@ -231,8 +232,8 @@ fn by_name(directory: Directory, possible: Possible) -> List<Possible> {
   prove every order in directory.orders {
     every a in possible.names {
       every b in possible.names {
-        if alike.size < 2 and possible.may_follow(order) and a.has_order(order) {
-          b.has_order(order) and a.singles_out(order) == b.singles_out(order)
+        if alike.size < 2 and possible.may_follow(order) and a.fits_mover_of(order) {
+          b.fits_mover_of(order) and a.singles_out(order) == b.singles_out(order)
         }
       }
     }
@@ -252,7 +253,7 @@ fn prospects(
 ) -> (List<Candidate>, List<Candidate>) {
   claim every order in directory.orders {
     if possible.may_follow(order) {
-      result.0.has(Candidate { door: order.from, order }) == name.has_order(order)
+      result.0.has(Candidate { door: order.from, order }) == name.fits_mover_of(order)
         and result.1.has(Candidate { door: order.from, order }) == name.singles_out(order)
     }
   }

@@ -65,12 +65,12 @@ pub fn Scan.fit(self, door: Door) -> Fit? {
     (true, true, true) => if @fits_exactly(door) { :exact } else { :hidden_zero }
     (true, true, false) => :wrong_zone
     (true, false, true) if @resembles_street(door.street) => :wrong_street
-    (false, true, true) => @number_slip(door.number)
+    (false, true, true) => @number_mistake(door.number)
     else => none
   }
 }
 
-fn Scan.number_slip(self, meant: HouseNumber) -> Fit? {
+fn Scan.number_mistake(self, meant: HouseNumber) -> Fit? {
   // 10 may turn into 01, but not into 1.
   if 10 <= meant <= 99 and @number.size >= 2 and @fits_number(meant % 10 * 10 + meant / 10) {
     return :swapped_digits

@@ -53,9 +53,8 @@ pub view Streets() {
   var query = Query {}
   live found = street_search(@query)
 
-  // There's no server, but with a server's total the table draws the rows as they're given. It
-  // would otherwise search them again, and drop "Mill Lane 1–31 odd" for lacking the words of "7
-  // Mill Ln".
+  // There's no server, but given a server's total, the table draws these rows as they are. If it
+  // searched them again, "7 Mill Ln" would find nothing, since no row shows those words.
   live table = data_table.table(
     @found.rows,
     row => row.id(),

@@ -258,7 +258,7 @@ fn expect_right_end(it: Posted, letter: Letter) {
     expect inquiry.delivery() is none or inquiry.delivery()?.order == order_in_force(it)
   } else {
     expect inquiry.stage is :offering(_)
-    expect inquiry.suggestions().filter(offer => offer.door == it.door).map(offer => offer.order)
+    expect inquiry.suggestions().filter(one => one.door == it.door).map(one => one.order)
       == orders.filter(order => order is none)
     lines = prompt_for(inquiry).lines.join(" ")
     expect people_called(it.person).all(one => lines.contains(one.person.name()))

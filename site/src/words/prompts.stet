@@ -232,9 +232,9 @@ fn route_detail(found: [Candidate]) -> Text {
 
 fn offer_detail(inquiry: Inquiry, candidate: Candidate) -> Text {
   zone = "Zone {candidate.door.zone}"
-  slip = if mistake(inquiry.scan.fit(candidate.door)) is some(what) { ", if {what}" } else { "" }
+  caveat = if mistake(inquiry.scan.fit(candidate.door)) is some(what) { ", if {what}" } else { "" }
   onward = if candidate.order is some(order) { ". Forwarded to {order.to.address()}" } else { "" }
-  "{zone}{slip}{onward}"
+  "{zone}{caveat}{onward}"
 }
 
 table mistake(fit: Fit?) -> Str? {
@@ -264,15 +264,15 @@ fn why_nowhere(inquiry: Inquiry) -> Text {
 fn explain_route(inquiry: Inquiry) -> List<Text> {
   candidate = inquiry.delivery() else return leave_to_carrier(inquiry)
   door = candidate.door
-  slip = if mistake(inquiry.scan.fit(door)) is some(what) { ", assuming that {what}" } else { "" }
+  caveat = if mistake(inquiry.scan.fit(door)) is some(what) { ", assuming that {what}" } else { "" }
   if candidate.order is some(order) {
     return [
-      "It's forwarded from {door.address()} to {order.to.address()}{slip}.",
+      "It's forwarded from {door.address()} to {order.to.address()}{caveat}.",
       "{order.person.name()} has an order from {period(order)}.",
     ]
   }
 
-  ["It goes to {door.address()}{slip}."] + orders_passed_over(inquiry, door)
+  ["It goes to {door.address()}{caveat}."] + orders_passed_over(inquiry, door)
 }
 
 // The letter has no label, so the carrier is told of each order that may apply to it.
