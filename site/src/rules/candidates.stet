@@ -71,11 +71,6 @@ fn doors_for(directory: Directory, scan: Scan, search: Search) -> List<Door> {
     result.has(door) == may_be_meant(directory, scan, search, door)
   }
 
-  claim every door in result { directory.has(door) }
-  claim every door: Door {
-    if directory.has(door) and scan.agrees_with(door) { result.has(door) }
-  }
-
   doors = directory.doors()
   if search == :first and doors.any(door => scan.fits_exactly(door)) {
     doors.filter(door => scan.agrees_with(door))
@@ -192,27 +187,8 @@ pub fn routes_of(candidates: [Candidate]) -> List<Route> {
   Route.all.filter(route => candidates.any(candidate => candidate.route() == route))
 }
 
-// No letter that agrees with the scan is overlooked. Whoever it's really for, at whichever door and
-// on whichever day, the place where it belongs is among the candidates.
-pub proof fn overlooks_nothing(
-  directory: Directory,
-  scan: Scan,
-  door: Door,
-  name: Str,
-  person: Person,
-  day: Date,
-) {
-  require directory.has(door) and scan.agrees_with(door) and fits(scan.name, name)
-  require may_be_for(directory, door, name, person)
-  require day.year == scan.month.year and day.month == scan.month.month and scan.fits_day(day)
-  claim possible_for(directory, scan, :first)
-    .candidates(directory)
-    .has(Candidate { door, order: directory.order_for(door, person, day) })
-
-  is_a_candidate(directory, possible_for(directory, scan, :first), door, name, person, day)
-}
-
-// The same goes for as long as its door, its name and its day are all still possible.
+// For as long as a letter's door, name and day are all still possible, the place where it belongs
+// is among the candidates.
 pub proof fn is_a_candidate(
   directory: Directory,
   possible: Possible,

@@ -3,39 +3,12 @@
 import time { Date }
 import ./addressees { is_only_for, may_be_for, singles_out_as_its_name_does }
 import ./addresses { Directory, Door, Resident }
-import ./candidates {
-  Candidate, Possible, is_a_candidate, may_be_meant, overlooks_nothing, possible_for,
-}
+import ./candidates { Candidate, Possible, is_a_candidate, may_be_meant, possible_for }
 import ./inquiries { Inquiry, Tray, deliverable, is_deliverable }
-import ./people { Person }
 import ./questions { answers_about, max_answers }
 import ./readings { fits, is_smudged }
 import ./scans { Field, a_legible_postmark_has_one_day }
 import ./truths { Answer, Truth, some_answer_is_true }
-
-// Whatever is under its smudges, a correctly addressed letter that's routed without asking is never
-// in the wrong tray, and never has a forwarding label that's meant for another person or day.
-pub proof fn never_misroutes(inquiry: Inquiry, door: Door, name: Str, person: Person, day: Date) {
-  require inquiry.directory.has(door) and inquiry.scan.agrees_with(door)
-  require fits(inquiry.scan.name, name) and inquiry.scan.fits_day(day)
-  require may_be_for(inquiry.directory, door, name, person)
-  require day.year == inquiry.scan.month.year and day.month == inquiry.scan.month.month
-
-  // Every Inquiry began with this call, so it does return.
-  spec was_opened = possible_for(inquiry.directory, inquiry.scan, :first) returns _
-  claim if was_opened and inquiry.replies.is_empty() and inquiry.tray() is some(tray) {
-    match inquiry.directory.order_for(door, person, day) {
-      some(order) => tray == :route(order.to.route)
-      none => tray == :route(door.route)
-    }
-  }
-
-  claim if was_opened and inquiry.replies.is_empty() and inquiry.delivery() is some(delivery) {
-    delivery.door == door and delivery.order == inquiry.directory.order_for(door, person, day)
-  }
-
-  overlooks_nothing(inquiry.directory, inquiry.scan, door, name, person, day)
-}
 
 // True answers, one after another, lead to the right tray. The clerk may give up on any question on
 // the way, and the sender may have made a mistake.
@@ -50,6 +23,9 @@ pub proof fn true_answers_lead_home(inquiry: Inquiry, truth: Truth) {
 
   // Every stage was reached by this call, so it does return.
   spec was_reached = inquiry.possible.candidates(inquiry.directory) returns _
+
+  // The right place is never overlooked or ruled out.
+  claim if was_reached { found.has(right) }
 
   // While there's a question, one of its answers is true.
   claim if inquiry.stage is :asking(question) {

@@ -189,91 +189,72 @@ spec fn Inquiry.takes(self, reply: Reply) -> Bool {
   }
 }
 
-// A reply that doesn't suit the stage changes nothing.
 pub fn Inquiry.reply(edit self, reply: Reply) {
-  spec starts_afresh = reply is :look_wider and old @can_look_wider()
+  spec is_taken = old @takes(reply)
+  spec starts_afresh = is_taken and reply is :look_wider
+
+  // Any reply. It's recorded if it suits the stage, and otherwise it changes nothing.
   claim @scan == old @scan and @directory == old @directory
-  claim if old @stage is :returned { identical(self, old self) }
-  claim if old @takes(reply) {
-    @replies == old @replies + [reply]
-  } else {
-    identical(self, old self)
+  claim if is_taken { @replies == old @replies + [reply] } else { identical(self, old self) }
+
+  // Any reply but W brings in nothing new, and takes the letter nearer to its end.
+  claim if is_taken and not starts_afresh {
+    @search == old @search
+      and @possible.is_within(old @possible)
+      and most_replies(@stage, @possible, @unreadable)
+        < old most_replies(@stage, @possible, @unreadable)
   }
 
-  // Every door within one mistake is possible again, as is every name and day.
+  // A, B, C… give the answer, or pick the offer, that's at their own position.
+  claim if is_taken and reply is :choose(position) and old @stage is :asking(question) {
+    @possible == question.answers[position]
+      and @answers
+        == old @answers + [Answer { field: question.field, chosen: question.answers[position] }]
+  }
+
+  claim if is_taken and reply is :choose(position) and old @stage is :offering(offers) {
+    @stage == :picked(offers[position]) and @answers == old @answers
+  }
+
+  claim if reply is not :choose(_) and not starts_afresh { @answers == old @answers }
+
+  // X gives up on the field that was asked about.
+  claim if reply is :cannot_read and old @stage is :asking(question) {
+    @unreadable == old @unreadable + [question.field]
+  } else {
+    starts_afresh or @unreadable == old @unreadable
+  }
+
+  // A tray key keeps just what was still possible on its route. It never puts a letter in any tray
+  // but its own, or takes one out of a tray.
+  claim if is_taken and reply is :throw(route) {
+    @stage is :thrown(offer)
+      and offer.candidates == (old @suggestions()).filter(it => it.route() == route)
+      and @possible == old @possible
+      and old @tray() is none
+      and @tray() == Tray.route(route)
+  }
+
+  // W makes every door within one mistake possible again, and every name and day.
   claim if starts_afresh {
     @search == :wider
       and @possible == possible_for(@directory, @scan, :wider)
+      and @answers.is_empty()
+      and @unreadable.is_empty()
       and @stage is :asking(_) | :offering(_) | :routed(_)
       and (@stage is :routed(_)) == (routes_of(@possible.candidates(@directory)).size == 1)
   }
 
-  claim if not starts_afresh {
-    @search == old @search and @possible.is_within(old @possible)
+  // R always returns a letter, nothing else does, and no reply brings it back.
+  claim if old @stage is :returned {
+    identical(self, old self)
+  } else {
+    (@stage is :returned) == (reply is :send_back)
   }
-
-  claim if not starts_afresh and old @takes(reply) {
-    most_replies(@stage, @possible, @unreadable) < old most_replies(@stage, @possible, @unreadable)
-  }
-
-  claim @answers
-    == if reply is :choose(position)
-        and old @stage is :asking(question)
-        and position < question.answers.size {
-          old @answers + [Answer { field: question.field, chosen: question.answers[position] }]
-        } else if starts_afresh {
-          []
-        } else {
-          old @answers
-        }
-
-  claim if reply is :choose(position) and old @stage is :asking(question) {
-    if position < question.answers.size { @possible == question.answers[position] }
-  }
-
-  claim if reply is :choose(position) and old @stage is :offering(offers) {
-    if position < offers.size { @stage == :picked(offers[position]) }
-  }
-
-  // A tray key that works keeps just what was still possible on its route.
-  claim if reply is :throw(route) and old @takes(reply) {
-    @stage is :thrown(offer)
-      and offer.candidates == (old @suggestions()).filter(it => it.route() == route)
-      and @possible == old @possible
-  }
-
-  // It never puts a letter in any tray but its own, or takes one out of a tray.
-  claim if reply is :throw(route) {
-    identical(self, old self) or (old @tray() is none and @tray() == Tray.route(route))
-  }
-
-  claim @unreadable
-    == if reply is :cannot_read and old @stage is :asking(question) {
-      old @unreadable + [question.field]
-    } else if starts_afresh {
-      []
-    } else {
-      old @unreadable
-    }
-
-  // Only the clerk returns a letter, and they always can.
-  claim if old @stage is not :returned { (@stage is :returned) == (reply is :send_back) }
 
   match (copy @stage, reply) {
     (:asking(question), :choose(position)) if position < question.answers.size => {
-      prove every door in @possible.doors {
-        if Answer { field: question.field, chosen: question.answers[position] }.allows_door(door) {
-          question.answers[position].doors.has(door)
-        }
-      } by {
-        keeps_the_door(question, @possible, position, door)
-      }
-
-      prove every door in question.answers[position].doors { @possible.doors.has(door) }
-      prove every door in question.answers[position].doors {
-        may_be_meant(@directory, @scan, @search, door)
-      }
-
+      proof an_answer_narrows_the_doors(self, question, position)
       @possible = question.answers[position]
       @answers.push(Answer { field: question.field, chosen: @possible })
       @stage = next_stage(@directory, @scan, @possible, @unreadable)
@@ -301,6 +282,27 @@ pub fn Inquiry.reply(edit self, reply: Reply) {
   }
 
   @replies.push(reply)
+}
+
+// An answer keeps each door that it's true of, and has none that wasn't possible before.
+proof fn an_answer_narrows_the_doors(inquiry: Inquiry, question: Question, position: Size) {
+  require inquiry.stage == :asking(question) and position < question.answers.size
+
+  spec chosen = question.answers[position]
+  claim every door in inquiry.possible.doors {
+    if Answer { field: question.field, chosen }.allows_door(door) { chosen.doors.has(door) }
+  }
+
+  claim every door in chosen.doors { inquiry.possible.doors.has(door) }
+  claim every door in chosen.doors {
+    may_be_meant(inquiry.directory, inquiry.scan, inquiry.search, door)
+  }
+
+  prove every door in inquiry.possible.doors {
+    if Answer { field: question.field, chosen }.allows_door(door) { chosen.doors.has(door) }
+  } by {
+    keeps_the_door(question, inquiry.possible, position, door)
+  }
 }
 
 fn next_stage(directory: Directory, scan: Scan, possible: Possible, unreadable: [Field]) -> Stage {
