@@ -1,14 +1,16 @@
-// What the rules come to for a real letter. Each of these is about any Inquiry that there can be,
-// and any door, name and day that might be under the smudges.
+// What the page promises of a real letter. Each promise is about any Inquiry that there can be, and
+// any door, name and day that might be under the smudges. Read its `require` and `claim` lines.
+// What follows them only cites lemmas.stet, and the two terms that the promises use are at the end.
 import time { Date }
-import ./addressees { is_only_for, may_be_for, singles_out_as_its_name_does }
+import ./addressees { is_only_for }
 import ./addresses { Directory, Door, Resident }
-import ./candidates { Candidate, Possible, is_a_candidate, may_be_meant, possible_for }
-import ./inquiries { Inquiry, Tray, deliverable, is_deliverable }
+import ./candidates { Candidate, may_be_meant }
+import ./inquiries { Inquiry, Tray, is_deliverable }
+import ./lemmas
 import ./questions { answers_about, max_answers }
 import ./readings { fits, is_smudged }
-import ./scans { Field, a_legible_postmark_has_one_day }
-import ./truths { Answer, Truth, some_answer_is_true }
+import ./scans { Field }
+import ./truths { Answer, Truth }
 
 // True answers, one after another, lead to the right tray. The clerk may give up on any question on
 // the way, and the sender may have made a mistake.
@@ -58,23 +60,8 @@ pub proof fn true_answers_lead_home(inquiry: Inquiry, truth: Truth) {
       and inquiry.delivery() == if pick.candidates.size == 1 { some(right) } else { none }
   }
 
-  // No true answer rules out the truth, so the right place is still among the candidates.
-  prove truth.is_among(inquiry.directory, inquiry.possible)
-  is_a_candidate(
-    inquiry.directory, inquiry.possible, truth.door, truth.name, truth.person, truth.day,
-  )
-  match inquiry.stage {
-    :asking(question) => some_answer_is_true(inquiry.directory, question, inquiry.possible, truth)
-    :offering(offers) => if was_reached and is_deliverable(inquiry.possible, right) {
-      prove deliverable(inquiry.possible, found).has(right)
-      prove any offer in offers { offer.candidates.has(right) }
-    }
-    :picked(pick) => {
-      the_door_decides(inquiry.directory, inquiry.possible, truth)
-      prove every it in pick.candidates { found.has(it) and is_deliverable(inquiry.possible, it) }
-    }
-    else => {}
-  }
+  lemmas.the_truth_stays_possible(inquiry, truth)
+  lemmas.the_stage_has_the_truth(inquiry, truth)
 }
 
 // After any true answers, the right tray's key works, and it never names the wrong door or gives
@@ -95,22 +82,8 @@ pub proof fn the_right_key_leads_home(inquiry: Inquiry, truth: Truth) {
       and inquiry.delivery() == if pick.candidates.size == 1 { some(right) } else { none }
   }
 
-  is_a_candidate(
-    inquiry.directory, inquiry.possible, truth.door, truth.name, truth.person, truth.day,
-  )
-  if was_reached and inquiry.stage is :asking(_) | :offering(_) {
-    prove inquiry.suggestions().has(right)
-  }
-}
-
-// A door that's within one mistake of the reading is never out of reach. Either it's been looked
-// for already, or the clerk can look wider, and then no earlier answer is held against it.
-pub proof fn a_mistake_is_within_reach(inquiry: Inquiry, door: Door) {
-  require inquiry.directory.has(door) and inquiry.scan.fit(door) is not none
-  claim may_be_meant(inquiry.directory, inquiry.scan, :wider, door)
-  claim may_be_meant(inquiry.directory, inquiry.scan, inquiry.search, door)
-    or inquiry.can_look_wider()
-    or inquiry.stage is :returned
+  lemmas.the_truth_stays_possible(inquiry, truth)
+  lemmas.the_stage_has_the_truth(inquiry, truth)
 }
 
 // So the one way for true answers to miss is a letter that should be forwarded and can't be. That
@@ -127,52 +100,19 @@ pub proof fn forwarding_is_within_reach(inquiry: Inquiry, truth: Truth) {
     is_deliverable(inquiry.possible, truth.delivery(inquiry.directory))
   }
 
-  if truth.delivery(inquiry.directory).order is some(order) {
-    prove inquiry.possible.may_follow(order)
-    prove every it in inquiry.possible.names {
-      if it.stands_for(inquiry.directory, truth.name)
-          and is_only_for(inquiry.directory, truth.name, order) {
-        it.singles_out(order)
-      }
-    } by {
-      if it.stands_for(inquiry.directory, truth.name) {
-        singles_out_as_its_name_does(it, inquiry.directory, truth.name, order)
-      }
-    }
-
-    prove every it in inquiry.possible.names {
-      if not is_smudged(inquiry.scan.name) { it.stands_for(inquiry.directory, truth.name) }
-    }
-  }
-
-  prove every day in inquiry.possible.days {
-    if not is_smudged(inquiry.scan.day) { day == truth.day }
-  } by {
-    a_legible_postmark_has_one_day(inquiry.scan, day, truth.day)
-  }
+  lemmas.the_truth_stays_possible(inquiry, truth)
+  lemmas.what_is_legible_is_certain(inquiry, truth)
+  lemmas.a_name_singles_out_alike(inquiry, truth.name)
 }
 
-spec fn can_be_learned(inquiry: Inquiry, field: Field) -> Bool {
-  not inquiry.scan.reading(field).is_empty()
-    and not inquiry.unreadable.has(field)
-    and answers_about(inquiry.directory, inquiry.possible, field).size <= max_answers
-}
-
-// Of the candidates at the true door, the right one is the only one that can be picked.
-proof fn the_door_decides(directory: Directory, possible: Possible, truth: Truth) {
-  require truth.is_among(directory, possible)
-  require may_be_for(directory, truth.door, truth.name, truth.person)
-
-  spec right = truth.delivery(directory)
-  claim if possible.candidates(directory) returns found {
-    every pick in found {
-      if pick.door == truth.door
-          and is_deliverable(possible, pick)
-          and is_deliverable(possible, right) {
-        pick == right
-      }
-    }
-  }
+// A door that's within one mistake of the reading is never out of reach. Either it's been looked
+// for already, or the clerk can look wider, and then no earlier answer is held against it.
+pub proof fn a_mistake_is_within_reach(inquiry: Inquiry, door: Door) {
+  require inquiry.directory.has(door) and inquiry.scan.fit(door) is not none
+  claim may_be_meant(inquiry.directory, inquiry.scan, :wider, door)
+  claim may_be_meant(inquiry.directory, inquiry.scan, inquiry.search, door)
+    or inquiry.can_look_wider()
+    or inquiry.stage is :returned
 }
 
 // Not even false answers can get a letter a label that its legible parts contradict. So if its name
@@ -188,8 +128,7 @@ pub proof fn label_fits_the_envelope(inquiry: Inquiry) {
       }
   }
 
-  prove inquiry.possible.names.has(inquiry.possible.names[0])
-  prove inquiry.possible.days.has(inquiry.possible.days[0])
+  lemmas.some_name_and_day_are_possible(inquiry)
 }
 
 // Nobody is sent mail whose name isn't theirs or fits someone else at their door too, or mail from
@@ -216,18 +155,8 @@ pub proof fn forwards_on_no_guess(inquiry: Inquiry, name: Str, day: Date) {
       }
   }
 
-  // A name that was left out is never asked for, so it may still be this one.
-  prove if inquiry.scan.name.is_empty() { inquiry.possible.has_name(inquiry.directory, name) }
-
-  if inquiry.delivery() is some(delivery) and delivery.order is some(order) {
-    prove every it in inquiry.possible.names {
-      if it.stands_for(inquiry.directory, name) { is_only_for(inquiry.directory, name, order) }
-    } by {
-      if it.stands_for(inquiry.directory, name) {
-        singles_out_as_its_name_does(it, inquiry.directory, name, order)
-      }
-    }
-  }
+  lemmas.a_missing_name_stays_open(inquiry, name)
+  lemmas.a_name_singles_out_alike(inquiry, name)
 }
 
 // Whatever the clerk presses, a legible name isn't asked about, and has no candidate but where
@@ -246,13 +175,20 @@ pub proof fn a_legible_name_speaks_for_itself(inquiry: Inquiry) {
     is_for_a_namesake(inquiry.directory, name, inquiry.possible.days, candidate)
   }
 
-  prove inquiry.possible.names.has(inquiry.possible.names[0])
-  one_name_has_no_other_candidates(inquiry.directory, inquiry.possible, name)
+  lemmas.some_name_and_day_are_possible(inquiry)
+  lemmas.one_name_has_no_other_candidates(inquiry.directory, inquiry.possible, name)
 }
 
-// It follows the order of someone whom the name fits. Or it stays, because the name fits nobody at
-// its door, or someone there who has no order on one of these days.
-spec fn is_for_a_namesake(
+// The clerk has had the chance to give this field.
+spec fn can_be_learned(inquiry: Inquiry, field: Field) -> Bool {
+  not inquiry.scan.reading(field).is_empty()
+    and not inquiry.unreadable.has(field)
+    and answers_about(inquiry.directory, inquiry.possible, field).size <= max_answers
+}
+
+// The candidate follows the order of someone whom the name fits. Or it stays, because the name fits
+// nobody at its door, or someone there who has no order on one of these days.
+pub spec fn is_for_a_namesake(
   directory: Directory,
   name: Str,
   days: [Date],
@@ -275,15 +211,4 @@ spec fn is_for_a_namesake(
 
 spec fn is_namesake_at(directory: Directory, name: Str, door: Door, it: Resident) -> Bool {
   directory.lists(it) and it.door == door and it.person.goes_by(name)
-}
-
-proof fn one_name_has_no_other_candidates(directory: Directory, possible: Possible, name: Str) {
-  require every it in possible.names { it.stands_for(directory, name) }
-  claim if possible.candidates(directory) returns found {
-    every candidate in found { is_for_a_namesake(directory, name, possible.days, candidate) }
-  }
-
-  prove every addressee in possible.names {
-    every it in addressee.residents { directory.lists(it) and it.person.goes_by(name) }
-  }
 }
