@@ -13,11 +13,7 @@ pub fn Case.new(take letter: Letter, replies: [Reply] = []) -> Case {
   claim (result.inquiry.stage is :returned) == replies.has(:send_back)
 
   var inquiry = Inquiry(town.directory, letter.scan())
-  for i, reply in replies {
-    invariant (inquiry.stage is :returned) == replies[..i].has(:send_back)
-
-    inquiry.reply(reply)
-  }
+  for reply in replies { inquiry.reply(reply) }
 
   Case { letter, inquiry }
 }

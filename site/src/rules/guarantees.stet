@@ -156,6 +156,8 @@ pub proof fn forwards_on_no_guess(inquiry: Inquiry, name: Str, day: Date) {
   }
 
   lemmas.a_missing_name_stays_open(inquiry, name)
+
+  // So the order had to suit this name too.
   lemmas.a_name_singles_out_alike(inquiry, name)
 }
 

@@ -17,8 +17,6 @@ pub proof fn the_truth_stays_possible(inquiry: Inquiry, truth: Truth) {
     found.has(truth.delivery(inquiry.directory))
   }
 
-  prove truth.is_among(inquiry.directory, inquiry.possible)
-
   is_a_candidate(
     inquiry.directory, inquiry.possible, truth.door, truth.name, truth.person, truth.day,
   )
