@@ -1,7 +1,28 @@
 import test_tabs { css, open_tab }
-import ./clerk { press_each, sort_up_to, title }
+import ./clerk { choices, labels, press_each, sort_up_to, title }
 
 with test_tabs
+
+test "the example in README.md runs as it's shown" {
+  tab = open_tab("/")
+  for (name, before, answer, after) in [
+    ("Edith Crane", "Which street is it?", "Mill Lane", "That settles it: Wren"),
+    ("Arthur Bloom", "Routed without asking: Robin", "", ""),
+    ("Dr Wynn Hale", "Which house number is it?", "24, 34 or 44", "That settles it: Robin"),
+    ("Ida Pell", "Routed without asking: Gull", "", ""),
+    ("Ruth Tanner", "Which did the sender mean?", "6 Mill Road", "Your choice: Heron"),
+  ] {
+    expect tab.has_text(css("samp"), name) and title(tab) == before
+    expect labels(tab).has("Forward to 9 Rope Walk") == (name == "Ida Pell")
+    if not answer.is_empty() {
+      expect choices(tab)[1] == answer
+      tab.press("b")
+      expect title(tab) == after
+    }
+
+    tab.press("enter")
+  }
+}
 
 test "keys that don't apply do nothing" {
   tab = open_tab("/")
